@@ -1,0 +1,19 @@
+test "equipment does what its latest switch said" {
+  switches = [
+    Switch { at: 1, block: :school, change: :start(0) },
+    Switch { at: 2, block: :school, change: :fault },
+    Switch { at: 3, block: :school, change: :start(0) },
+    Switch { at: 4, block: :walnut, change: :stop },
+    Switch { at: 5, block: :school, change: :stop },
+  ]
+  seen = List.filled_by(6, minute => activity(switches, :school, minute, false))
+  expect seen == [:idle, :running, :failed, :running, :running, :stopped]
+}
+
+test "open sprinklers are dry once the pond is" {
+  switches = [Switch { at: 0, block: :willow, change: :start(5) }]
+  expect activity(switches, :willow, 9, true) == :running
+  expect activity(switches, :willow, 9, false) == :dry
+}
+
+expect activity([], :ridge, 0, true) == :absent

@@ -1,0 +1,62 @@
+// The pond, and the water that the sprinklers have taken from it.
+import ./clock { Minute }
+import ./equipment { flow }
+import ./estate { Block }
+import ./logbook { Switch }
+
+// Water is in tenths of a cubic meter.
+pub type Pond {
+  pub readonly full: Size,
+  pub readonly level: Size,
+  sprinkled: Map<Block, Int> = Map(),
+}
+  // The pond has dropped by exactly what the blocks have been given.
+  claim @full - @level == @sprinkled.values().sum()
+
+pub fn Pond.drawdown(self) -> Int { @full - @level }
+
+pub fn Pond.sprinkled_on(self, block: Block) -> Int { @sprinkled.get(block) else 0 }
+
+// A block gets what it asks for, or else all that's left.
+fn Pond.sprinkle(edit self, block: Block, asked: Size) {
+  claim @full == old @full and @level == max(0, old @level - asked)
+  claim @sprinkled_on(block) == old @sprinkled_on(block) + (old @level - @level)
+  claim every other: Block {
+    other == block or @sprinkled_on(other) == old @sprinkled_on(other)
+  }
+
+  given = min(asked, @level)
+  if given == 0 { return }
+  @level -= given
+  @sprinkled.get_or_insert(block, 0) += given
+}
+
+// The water that all the open sprinklers ask for during one minute.
+spec fn demand(switches: [Switch], minute: Int) -> Int {
+  Block.all.sum(block => flow(switches, block, minute))
+}
+
+fn Pond.run_minute(edit self, switches: [Switch], minute: Minute) {
+  claim @full == old @full and @level == max(0, old @level - demand(switches, minute))
+
+  for block in Block.all { @sprinkle(block, flow(switches, block, minute)) }
+}
+
+// `levels` has the pond's level at each minute, and ends with the present one.
+pub data Water { pond: Pond, levels: List<Int> }
+
+pub fn water_at(full: Size, switches: [Switch], now: Minute) -> Water {
+  spec asked = range_list(0, now).sum(minute => demand(switches, minute))
+  claim result.pond.full == full and result.pond.level == max(0, full - asked)
+  claim result.levels.size == now + 1 and result.levels[now] == result.pond.level
+
+  var pond = Pond { full, level: full }, levels: List<Int> = [full]
+  for minute in 0..now {
+    pond.run_minute(switches, minute)
+    levels.push(pond.level)
+  }
+
+  Water { pond, levels }
+}
+
+pub fn Water.ran_dry_at(self) -> Int? { @levels.find(0) }
