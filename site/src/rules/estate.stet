@@ -27,6 +27,6 @@ pub table Block | code: Str | title: Str   | variety: Str     | stage: Stage | e
 pub fn Block.label(self) -> Text { "{@code} {@title}" }
 
 // What the pump can reach when the night begins, in tenths of a cubic meter.
-pub const full_pond = 9000
+pub const full_pond = 9500
 
 expect Set.of(Block.all.map(block => block.code)).size == 14
