@@ -1,5 +1,6 @@
 // The state of the estate at one moment. It's worked out afresh from the logbook each time, so
 // nothing can be left over from the moment that was shown before.
+import ./buds { Condition }
 import ./clock { Minute }
 import ./equipment
 import ./estate { Block, full_pond }
@@ -51,4 +52,9 @@ fn track_of(past: Logbook, pond_levels: [Int], block: Block, now: Minute) -> Tra
   })
 
   Track { block, samples }
+}
+
+// How many blocks were in this condition at a minute that has been reached.
+pub fn Snapshot.blocks_in(self, condition: Condition, minute: Int) -> Int {
+  @tracks.count(track => track.samples[minute].condition == condition)
 }
