@@ -12,6 +12,10 @@
   --rule: #232d42;
   --cold: #ff6b81;
   --water: #6cc6ff;
+  --aloft: #e9a178;
+  --chosen: #22324f;
+  --muted-foreground: #97a3ba;
+  --hatching: repeating-linear-gradient(135deg, #8d7cc9 0 2px, #2f2a52 2px 5px);
 }
 
 html, body { background: var(--night); font-variant-numeric: tabular-nums; }
@@ -23,3 +27,19 @@ html, body { background: var(--night); font-variant-numeric: tabular-nums; }
 .is-safe { --tone: #7fd6a4; --tone-fill: #23493f; }
 
 .dashboard { display: flex; flex-direction: column; gap: 8px; min-height: 100dvh; padding: 10px 12px; background: var(--night); }
+.upper { display: grid; gap: 8px; grid-template-columns: 860px; }
+
+.panel {
+  display: flex;
+  flex-direction: column;
+  gap: 6px;
+  min-width: 0;
+  min-height: 0;
+  padding: 8px 10px;
+  overflow: hidden;
+  border: 1px solid var(--rule);
+  border-radius: 8px;
+  background: var(--panel);
+}
+
+.toned { color: var(--tone); }

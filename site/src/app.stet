@@ -1,5 +1,6 @@
 // A dashboard that replays a spring frost in a vineyard.
 import widgets/tooltips
+import ./views/block_table { BlockTable }
 import ./views/timeline { Timeline }
 import ./views/top_bar { TopBar }
 
@@ -7,6 +8,7 @@ view Page() {
   <main class="dashboard dark">
     <TopBar/>
     <Timeline/>
+    <div class="upper"><BlockTable/></div>
     <tooltips.Tooltips/>
   </main>
 }

@@ -1,6 +1,7 @@
 // Steps that the page tests share.
 import test_tabs { BrowserTab, css, open_tab }
 import ./rules/clock
+import ./rules/estate { Block }
 
 pub fn scrub(tab: BrowserTab, hour: Int, minute: Int) {
   tab.type("Time of night", "{clock.at(hour, minute)}")
@@ -13,3 +14,10 @@ pub fn open_at(hour: Int, minute: Int) -> BrowserTab {
 }
 
 pub fn clock_text(tab: BrowserTab) -> Text { tab.texts(css(".clock time")).join("") }
+
+// The figures in a block's row, from its stage onward.
+pub fn row_text(tab: BrowserTab, block: Block) -> Text {
+  tab.texts(css("tr[data-block={block.name}] > :not(:first-child):not(.night)")).join(" | ")
+}
+
+pub fn select(tab: BrowserTab, block: Block) { tab.click(css("tr[data-block={block.name}] .name")) }

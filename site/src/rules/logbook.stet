@@ -17,6 +17,9 @@ pub data Reading {
 // How much warmer the air is at a fan's height than near the ground.
 pub fn Reading.inversion(self) -> Int { @aloft - @open }
 
+// With less than a degree and a half of inversion, a fan has nothing worth pulling down.
+pub fn Reading.has_weak_inversion(self) -> Bool { @inversion() < 15 }
+
 // A fan starts with a flow of 0.
 pub type Change = start(flow: Flow) | stop | fault
 

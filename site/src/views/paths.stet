@@ -1,4 +1,8 @@
 // SVG paths for values that change over the night. One unit across is one minute.
+import ../rules/clock { night_minutes }
+
+// How much of the night's width this many minutes take up.
+pub fn percent(minutes: Int) -> F64 { 100.0 * F64(minutes) / F64(night_minutes) }
 
 // A shape that's filled from 0 up to each minute's value. Up is negative, as it is on a screen.
 pub fn stepped_area(values: [Int]) -> Text {

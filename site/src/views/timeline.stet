@@ -4,12 +4,10 @@ import ../rules/buds { Condition }
 import ../rules/clock { night_minutes, sunrise, time_text }
 import ../rules/estate { Block }
 import ../rules/replay { Snapshot }
-import ./paths
+import ./paths { percent }
 
 // From the bottom of the stack to its top.
 const stacked: List<Condition> = [:danger, :unknown, :near]
-
-fn percent(minute: Int) -> F64 { 100.0 * F64(minute) / F64(night_minutes) }
 
 // The top edge of one layer, which rests on those below it.
 fn layer_path(snapshot: Snapshot, layer: Int) -> Text {

@@ -1,0 +1,42 @@
+import test_tabs { css }
+import ../driver { open_at, row_text, scrub, select }
+
+with test_tabs
+
+test "a row measures its block against its own limit" {
+  tab = open_at(4, 45)
+  expect row_text(tab, :quarry)
+    == "Shoots −1.1° | −1.6° | −0.5° | +1.0° | Fan on | 45 min | – | 15 min"
+  expect row_text(tab, :school)
+    == "First leaf −1.7° | −3.5° | −1.8° | +5.7° | Fault | 20 min | – | 1 h 40"
+  expect row_text(tab, :sink) == "Dormant −9.4° | −4.7° | +4.7° | +5.6° | None | – | – | –"
+  expect tab.texts(css("tr.is-danger .name b")) == ["A4", "B4"]
+  expect tab.texts(css(".inversion.weak")) == ["+0.7°", "+0.5°", "+1.0°"]
+}
+
+test "a silent sensor's row shows no old figures" {
+  tab = open_at(3, 9)
+  expect tab.count(css("tr.is-unknown")) == 0
+  scrub(tab, 3, 11)
+  expect tab.texts(css("tr.is-unknown .name b")) == ["B3"]
+  expect row_text(tab, :fox_gully) == "Bud burst −2.2° | ? | Silent | ? | None | – | 1 min | –"
+}
+
+test "sorting by margin and by temperature put different blocks first" {
+  tab = open_at(4, 45)
+  tab.click("Margin")
+  expect tab.texts(css(".name b"))[..2] == ["B4", "A4"]
+  tab.click("Buds")
+  expect tab.texts(css(".name b"))[..2] == ["C4", "C3"]
+}
+
+test "a spell is drawn at its time, and a click on it or on its row selects it" {
+  // Quarry's spell starts 7 hours into the 10, and has lasted 45 of the night's 600 minutes.
+  tab = open_at(4, 45)
+  style = tab.attribute(css("tr[data-block=quarry] .spell.is-danger"), "style") else ""
+  expect style.contains("left: 70%") and style.contains("width: 7.5%")
+  tab.click("Quarry cold spell from 04:00")
+  expect tab.texts(css("tr.chosen .name b")) == ["A4"]
+  select(tab, :walnut)
+  expect tab.name_of(css(".strip [aria-pressed=true]")) == "Walnut cold spell from 02:25"
+}
