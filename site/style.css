@@ -27,7 +27,7 @@ html, body { background: var(--night); font-variant-numeric: tabular-nums; }
 .is-safe { --tone: #7fd6a4; --tone-fill: #23493f; }
 
 .dashboard { display: flex; flex-direction: column; gap: 8px; min-height: 100dvh; padding: 10px 12px; background: var(--night); }
-.upper { display: grid; gap: 8px; grid-template-columns: 860px; }
+.upper { display: grid; gap: 8px; grid-template-columns: 860px 140px; }
 
 .panel {
   display: flex;
@@ -41,5 +41,10 @@ html, body { background: var(--night); font-variant-numeric: tabular-nums; }
   border-radius: 8px;
   background: var(--panel);
 }
+
+.panel > header { display: flex; align-items: baseline; justify-content: space-between; gap: 8px; }
+.panel h2 { margin: 0; font: 600 15px/1.3 var(--font-heading); white-space: nowrap; }
+.panel :is(p, dl, dd, ol, ul) { margin: 0; padding: 0; list-style: none; }
+.panel small { font-size: 11px; color: var(--muted-foreground); }
 
 .toned { color: var(--tone); }

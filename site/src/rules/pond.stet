@@ -60,3 +60,15 @@ pub fn water_at(full: Size, switches: [Switch], now: Minute) -> Water {
 }
 
 pub fn Water.ran_dry_at(self) -> Int? { @levels.find(0) }
+
+// How fast the pond is falling in the present minute.
+pub fn Water.outflow(self, switches: [Switch]) -> Int {
+  min(@pond.level, Block.all.sum(block => Int(flow(switches, block, @levels.size - 1))))
+}
+
+// The minute at which the pond will be empty, if nobody touches a valve.
+pub fn Water.dry_by(self, switches: [Switch]) -> Int? {
+  outflow = @outflow(switches)
+  if outflow == 0 { return none }
+  @levels.size - 1 + @pond.level.ceil_div(outflow)
+}

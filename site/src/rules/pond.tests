@@ -31,3 +31,10 @@ test "the blocks' water adds up to the drawdown" (full: u16, changes: List<Switc
   pond = water_at(full, changes, now).pond
   expect Block.all.sum(block => pond.sprinkled_on(block)) == pond.drawdown()
 }
+
+test "the forecast goes by the valves that are open now" {
+  expect water_at(100, switches, 0).dry_by(switches) is none
+  expect water_at(100, switches, 3).dry_by(switches) == 3 + 5
+  expect water_at(100, switches, 4).dry_by(switches) == 4 + 8
+  expect water_at(40, switches, 4).dry_by(switches) is none
+}

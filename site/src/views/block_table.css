@@ -9,7 +9,6 @@
 .blocks :global(.night) { width: 100%; min-width: 130px; }
 .blocks :global(.time) { min-width: 50px; }
 
-small { font-size: 11px; color: var(--muted-foreground); }
 .name { display: block; font-size: inherit; white-space: nowrap; }
 .name b { display: inline-block; width: 20px; padding-left: 3px; font-size: 11px; color: var(--tone); }
 
