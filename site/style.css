@@ -14,7 +14,7 @@
   --water: #6cc6ff;
   --aloft: #e9a178;
   --chosen: #22324f;
-  --muted-foreground: #97a3ba;
+  --muted-foreground: light-dark(#4b566b, #97a3ba);
   --hatching: repeating-linear-gradient(135deg, #8d7cc9 0 2px, #2f2a52 2px 5px);
 }
 
@@ -27,7 +27,7 @@ html, body { background: var(--night); font-variant-numeric: tabular-nums; }
 .is-safe { --tone: #7fd6a4; --tone-fill: #23493f; }
 
 .dashboard { display: flex; flex-direction: column; gap: 8px; min-height: 100dvh; padding: 10px 12px; background: var(--night); }
-.upper { display: grid; gap: 8px; grid-template-columns: 860px 140px; }
+.upper { display: grid; gap: 8px; grid-template-columns: minmax(0, 30.5%) minmax(0, 1fr) 132px; }
 
 .panel {
   display: flex;

@@ -1,6 +1,7 @@
 // A dashboard that replays a spring frost in a vineyard.
 import widgets/tooltips
 import ./views/block_table { BlockTable }
+import ./views/estate_map { EstateMap }
 import ./views/pond_gauge { PondGauge }
 import ./views/timeline { Timeline }
 import ./views/top_bar { TopBar }
@@ -9,7 +10,7 @@ view Page() {
   <main class="dashboard dark">
     <TopBar/>
     <Timeline/>
-    <div class="upper"><BlockTable/><PondGauge/></div>
+    <div class="upper"><EstateMap/><BlockTable/><PondGauge/></div>
     <tooltips.Tooltips/>
   </main>
 }

@@ -6,8 +6,9 @@
 .blocks :global(tbody tr.chosen) { --row-background: var(--chosen); }
 .blocks :global(:is(th, td)) { height: 24px; padding: 0 5px; border-color: #1b2437; white-space: nowrap; }
 .blocks :global(thead th) { height: 28px; font-size: 11px; background: var(--panel); }
+.blocks :global(th:not([aria-sort$=ending]) button svg) { display: none; }
 .blocks :global(.night) { width: 100%; min-width: 130px; }
-.blocks :global(.time) { min-width: 50px; }
+.blocks :global(.time) { min-width: 48px; }
 
 .name { display: block; font-size: inherit; white-space: nowrap; }
 .name b { display: inline-block; width: 20px; padding-left: 3px; font-size: 11px; color: var(--tone); }

@@ -75,7 +75,7 @@ pub view BlockTable() {
   live table = data_table.table(@rows, row => row.block.name, columns, default_sort: "block")
 
   <section class="panel blocks">
-    <data_table.Table table={@table} label="Blocks" cards={false} class="pin-first">
+    <data_table.Table table={@table} label="Blocks" cards={false}>
       view header(index, column) {
         <data_table.Header
           table={@table}
@@ -94,7 +94,6 @@ pub view BlockTable() {
           data-block={block.name}
           class="is-{row.record.condition.name}"
           class.chosen={selection.block == block}
-          on.click={selection.select_block(block)}
         />
       }
     </data_table.Table>
@@ -104,8 +103,7 @@ pub view BlockTable() {
 view Cell(row: BlockRow, field: Text) {
   match field {
     "block" => {
-      // The click is handled by the row. The button is there for the keyboard.
-      <button class="plain name">
+      <button class="plain name row-link" on.click={selection.select_block(row.block)}>
         <b>{row.block.code}</b> " {row.block.title} " <small>{row.block.variety}</small>
       </button>
     }

@@ -1,0 +1,35 @@
+.map { --motion: paused; gap: 0; padding: 0; }
+@media (prefers-reduced-motion: no-preference) { .moving { --motion: running; } }
+.map > :global(div) { flex: 1; min-height: 0; }
+svg { clip-path: inset(2px) view-box; }
+
+/* The zoom buttons move to a corner that has no block in it. */
+.map :global(div:has(> button)) { inset: 6px 6px auto auto; flex-direction: column; gap: 2px; }
+.map :global(button) { width: 24px; height: 24px; min-width: 0; min-height: 0; padding: 4px; }
+
+text { fill: white; font-size: 15px; text-anchor: middle; paint-order: stroke; stroke: #07101ecc; stroke-width: 3px; stroke-linejoin: round; }
+.degrees { font-size: 18px; font-weight: 700; }
+
+.pond-bed { fill: #5d5a55; stroke: #2b3340; }
+.pond-water { fill: #134a82; stroke: #cfeaff; vector-effect: non-scaling-stroke; }
+
+.plot { cursor: pointer; stroke-linejoin: round; }
+.ground { fill: var(--tone-fill); fill-opacity: 0.78; }
+.is-safe .ground { fill-opacity: 0.3; }
+.rows { fill: url(#vines); stroke: var(--tone); stroke-width: 1.4; }
+.is-unknown .rows { fill: url(#silence); }
+.plot:hover .rows { stroke: white; }
+.plot.chosen .rows { stroke: white; stroke-width: 4; }
+
+.machine { fill: #141c2b; stroke: #b6c2d6; }
+.machine-running { fill: white; stroke: #0b2a4a; }
+.machine-running .blades { animation: spin 0.7s linear infinite var(--motion); }
+.reach { fill: #bfe6ff33; stroke: #e3f3ff; stroke-dasharray: 2 4; animation: spray 0.4s linear infinite var(--motion); }
+.strike { stroke: white; stroke-width: 2.5; stroke-linecap: round; }
+@keyframes spin { to { rotate: 180deg; } }
+@keyframes spray { to { stroke-dashoffset: -6; } }
+
+footer { display: flex; flex-wrap: wrap; justify-content: space-between; gap: 0 10px; padding: 5px 10px; }
+footer i { display: inline-block; margin: 0 5px; vertical-align: middle; }
+.ramp { width: 56px; height: 8px; border-radius: 2px; background: linear-gradient(90deg, #162124, #182c59, #294d8e, #5583c3, #acd0f8); }
+.dashes { width: 18px; border-top: 2px dashed #bfe6ff; }

@@ -1,0 +1,117 @@
+// The contour map, with the blocks, their equipment and the pond.
+import extra/zoomable { Zoomable }
+import ../map/cold_air
+import ../map/scenery
+import ../player
+import ../rules/equipment { Activity }
+import ../rules/estate { Block }
+import ../rules/track { Sample }
+import ../rules/units { degrees_text }
+import ../selection
+import ../story/land
+import ./terrain { Terrain }
+
+const pond_shape = "M-46 2C-48-20-18-30 6-26S52-14 48 8 18 30-8 28-44 22-46 2Z"
+const fan_blades = "M0 0C4-5 14-4 14 0S4 5 0 0-14-4-14 0-4 5 0 0Z"
+const water_drop = "M0-8C3-3 6 0 6 3A6 6 0 0 1-6 3C-6 0-3-3 0-8Z"
+
+pub view EstateMap() {
+  <section class="panel map" class.moving={player.is_playing}>
+    <Zoomable label="Contour map of the estate" fills={true}>
+      <svg
+        viewBox="0 0 {land.width} {land.depth}"
+        role="group"
+        aria-label="The blocks, and the cold air around them"
+      >
+        <Patterns/>
+        <Terrain air={cold_air.estimate(player.snapshot)}/>
+        <Pond/>
+        for track in player.snapshot.tracks { <Plot block={track.block} sample={track.current()}/> }
+      </svg>
+    </Zoomable>
+    <footer>
+      <small>"Open air, estimated: 2°" <i class="ramp"></i> "−6°"</small>
+      <small><i class="dashes"></i> "0° line"</small>
+      <small>"2 m contours"</small>
+    </footer>
+  </section>
+}
+
+view Patterns() {
+  <defs>
+    <pattern
+      id="vines"
+      width="7"
+      height="7"
+      patternUnits="userSpaceOnUse"
+      patternTransform="rotate(-5)"
+    >
+      <rect width="2" height="7" fill="#06101c" opacity="0.3"/>
+    </pattern>
+    <pattern
+      id="silence"
+      width="9"
+      height="9"
+      patternUnits="userSpaceOnUse"
+      patternTransform="rotate(45)"
+    >
+      <rect width="5" height="9" fill="#241f45" opacity="0.85"/>
+    </pattern>
+  </defs>
+}
+
+// The water's area is in proportion to what's left.
+view Pond() {
+  live pond = player.snapshot.water.pond
+
+  <g transform="translate({land.pond.x} {land.pond.y})">
+    <path class="pond-bed" d={pond_shape}/>
+    <path
+      class="pond-water"
+      d={pond_shape}
+      transform="scale({(F64(@pond.level) / F64(@pond.full)).sqrt()})"
+    />
+    <text y="5">
+      if @pond.level == 0 { "Dry" } else { "Pond" }
+    </text>
+  </g>
+}
+
+view Plot(block: Block, sample: Sample) {
+  live outline = scenery.closed_line(land.outline(block))
+  live center = land.center(block)
+
+  <g
+    class="plot is-{sample.condition.name}"
+    class.chosen={selection.block == block}
+    data-plot={block.name}
+    role="button"
+    tabindex="0"
+    aria-label="{block.title} on the map: {sample.condition.label}"
+    on.click={selection.select_block(block)}
+    on.keydown.enter={selection.select_block(block)}
+  >
+    <path class="ground" d={@outline}/>
+    <path class="rows" d={@outline}/>
+    <g transform="translate({@center.x} {@center.y})">
+      <text class="title" y="-14">{block.title}</text>
+      <text class="degrees" y="6">
+        {sample.reading.map(reading => degrees_text(reading.buds)) else "?"}
+      </text>
+      <Machine block={block} activity={sample.activity}/>
+    </g>
+  </g>
+}
+
+view Machine(block: Block, activity: Activity) {
+  if activity == :absent { return }
+  <g class="machine machine-{activity.name}" transform="translate(0 23)">
+    if activity == :running { <ellipse class="reach" rx="26" ry="11"/> }
+    if block.equipment == :fan {
+      <path class="blades" d={fan_blades}/>
+    } else {
+      <path d={water_drop}/>
+    }
+    if activity is :failed | :dry { <path class="strike" d="M-9 9 9-9"/> }
+  </g>
+}
