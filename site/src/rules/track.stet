@@ -57,3 +57,7 @@ pub fn Track.held_minutes(self) -> Int { @elapsed().count(sample => @is_held(sam
 pub fn Track.running_minutes(self) -> Int {
   @elapsed().count(sample => sample.activity == :running)
 }
+
+pub fn Track.first_ran_at(self) -> Int? {
+  @samples.find_where(sample => sample.activity == :running)
+}

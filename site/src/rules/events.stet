@@ -1,0 +1,81 @@
+// The night so far as one list to read: switches, radio calls, silences and the pond running dry.
+import ./estate { Block }
+import ./logbook { Switch }
+import ./replay { Snapshot }
+import ./spells { Spell }
+import ./units { water_text }
+
+pub type Kind = radio | equipment | alarm | sensor
+
+// `source` is who spoke, or what it happened to.
+pub data Event { at: Int, kind: Kind, block: Block?, source: Text, words: Text }
+
+pub fn so_far(snapshot: Snapshot) -> List<Event> {
+  var events = snapshot.past.switches.map(switch_event)
+  if snapshot.water.ran_dry_at() is some(at) {
+    events.push(Event { at, kind: :alarm, block: none, source: "Pond", words: "Ran dry." })
+  }
+
+  for track in snapshot.tracks {
+    for spell in spells.of(track) { events += sensor_events(spell, snapshot.now) }
+  }
+
+  for note in snapshot.past.notes {
+    events.push(Event {
+      at: note.at,
+      kind: :radio,
+      block: note.block,
+      source: note.speaker,
+      words: note.words,
+    })
+  }
+
+  events.sorted_by(event => event.at)
+}
+
+fn switch_event(switch: Switch) -> Event {
+  block = switch.block
+  action = match switch.change {
+    :start(0) => "started"
+    :start(flow) => "started at {water_text(flow)}/min"
+    :stop => "stopped"
+    :fault => "failed"
+  }
+
+  reason = if switch.reason.is_empty() { "" } else { ": {switch.reason}" }
+  kind: Kind = if switch.change == :fault { :alarm } else { :equipment }
+  words = "{block.equipment.label} {action}{reason}."
+  Event { at: switch.at, kind, block, source: block.title, words }
+}
+
+fn sensor_events(spell: Spell, now: Int) -> List<Event> {
+  if spell.condition != :unknown { return [] }
+  block = spell.block
+  lost = Event {
+    at: spell.from,
+    kind: :sensor,
+    block,
+    source: block.title,
+    words: "Sensor went silent.",
+  }
+
+  if spell.is_ongoing(now) { return [lost] }
+  [lost, Event { ..lost, at: spell.until, words: "Sensor came back." }]
+}
+
+const lead_up_minutes = 30
+
+// The block's events during a spell and just before it. They go back as far as the switch that left
+// its equipment as the spell found it.
+pub fn behind(snapshot: Snapshot, spell: Spell) -> List<Event> {
+  block = spell.block
+  in_force =
+    snapshot.past.switches.last_where(switch => switch.block == block and switch.at <= spell.from)
+  since = min(in_force?.at else spell.from, spell.from - lead_up_minutes)
+  so_far(snapshot).filter(event => event.concerns(block) and since <= event.at <= spell.until)
+}
+
+fn Event.concerns(self, block: Block) -> Bool {
+  is_about_pond = @kind == :alarm and @block is none
+  @block == block or (is_about_pond and block.equipment == :sprinklers)
+}

@@ -1,0 +1,25 @@
+import ../story/night
+import ./clock { Minute, at, time_text }
+import ./replay { replay }
+
+fn behind_latest(block: Block, now: Minute) -> List<Text> {
+  snapshot = replay(night.invent(), now)
+  spell = spells.troubles(snapshot.track(block)).last() else panic("the block has had no spell")
+  behind(snapshot, spell).map(event => "{time_text(event.at)} {event.source}")
+}
+
+test "a late start goes back to the fault, and has only what has happened so far" {
+  expect behind_latest(:walnut, at(2, 30)) == ["01:35 Walnut", "01:37 Tom"]
+  expect behind_latest(:walnut, at(7, 0))
+    == ["01:35 Walnut", "01:37 Tom", "02:45 Inés", "04:10 Walnut", "04:11 Tom"]
+}
+
+test "the dry pond is behind a spell under sprinklers, but not one under a fan" {
+  expect behind_latest(:millrace, at(6, 0)) == ["03:10 Millrace", "05:40 Pond", "05:42 Marek"]
+  expect behind_latest(:cottage, at(6, 0)) == ["05:44 Tom", "05:45 Cottage"]
+}
+
+test "a sensor isn't said to be back until it is" {
+  expect behind_latest(:orchard, at(22, 49)) == ["22:30 Orchard"]
+  expect behind_latest(:orchard, at(22, 50)) == ["22:30 Orchard", "22:50 Orchard", "22:50 Priya"]
+}
