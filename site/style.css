@@ -28,6 +28,7 @@ html, body { background: var(--night); font-variant-numeric: tabular-nums; }
 
 .dashboard { display: flex; flex-direction: column; gap: 8px; min-height: 100dvh; padding: 10px 12px; background: var(--night); }
 .upper { display: grid; gap: 8px; grid-template-columns: minmax(0, 30.5%) minmax(0, 1fr) 132px; }
+.lower { display: grid; flex: 1; gap: 8px; }
 
 .panel {
   display: flex;

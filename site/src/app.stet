@@ -2,6 +2,7 @@
 import widgets/tooltips
 import ./views/block_table { BlockTable }
 import ./views/estate_map { EstateMap }
+import ./views/inspector { Inspector }
 import ./views/pond_gauge { PondGauge }
 import ./views/timeline { Timeline }
 import ./views/top_bar { TopBar }
@@ -11,6 +12,7 @@ view Page() {
     <TopBar/>
     <Timeline/>
     <div class="upper"><EstateMap/><BlockTable/><PondGauge/></div>
+    <div class="lower"><Inspector/></div>
     <tooltips.Tooltips/>
   </main>
 }

@@ -1,0 +1,7 @@
+h2 small { margin-left: 4px; font-family: var(--font-sans); font-weight: 400; }
+.inspector > header { flex-wrap: wrap; align-items: center; min-height: 24px; }
+.halves { display: grid; flex: 1; grid-template-columns: minmax(0, 6fr) minmax(0, 5fr); gap: 14px; min-height: 0; }
+.record { display: flex; flex-direction: column; gap: 5px; }
+.record .achievement { padding-top: 5px; border-top: 1px solid var(--rule); font-size: 12px; }
+
+@media (width < 640px) { .halves { grid-template-columns: minmax(0, 1fr); } }
