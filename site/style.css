@@ -12,6 +12,7 @@
   --rule: #232d42;
   --cold: #ff6b81;
   --water: #6cc6ff;
+  --silent: #c3b1f5;
   --aloft: #e9a178;
   --chosen: #22324f;
   --muted-foreground: light-dark(#4b566b, #97a3ba);
@@ -23,7 +24,7 @@ html, body { background: var(--night); font-variant-numeric: tabular-nums; }
 /* Each condition has one color for text and outlines, and a quieter one for areas. */
 .is-danger { --tone: var(--cold); --tone-fill: #ee4d68; }
 .is-near { --tone: #f2c063; --tone-fill: #a8803a; }
-.is-unknown { --tone: #c3b1f5; --tone-fill: #7565ad; }
+.is-unknown { --tone: var(--silent); --tone-fill: #7565ad; }
 .is-safe { --tone: #7fd6a4; --tone-fill: #23493f; }
 
 .dashboard { display: flex; flex-direction: column; gap: 8px; min-height: 100dvh; padding: 10px 12px; background: var(--night); }
@@ -49,3 +50,4 @@ html, body { background: var(--night); font-variant-numeric: tabular-nums; }
 .panel small { font-size: 11px; color: var(--muted-foreground); }
 
 .toned { color: var(--tone); }
+.scrolls { min-height: 0; overflow-y: auto; scrollbar-width: thin; scrollbar-color: #3a4763 transparent; }

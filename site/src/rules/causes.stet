@@ -1,5 +1,4 @@
 // Why a spell happened, going by what the block's equipment was doing in each of its minutes.
-import ./equipment { Activity }
 import ./estate { Block }
 import ./spells { Spell }
 import ./track { Track }
@@ -11,6 +10,7 @@ pub table Cause  | label: Str {
   stopped_early  | "Stopped early"
   dry_pond       | "Pond ran dry"
   weak_inversion | "No warm air aloft"
+  catching_up    | "Catching up"
   outmatched     | "Not enough heat"
   silence        | "Silent sensor"
 }
@@ -20,23 +20,24 @@ pub data Finding { block: Block, cause: Cause, from: Int, until: Int }
 
 pub fn Finding.minutes(self, now: Int) -> Int { min(@until, now) - @from }
 
-// Equipment that fails before it has ever run is late, and hasn't broken down.
-table blame(activity: Activity, has_run: Bool, is_fan_starved: Bool) -> Cause {
-  :absent  | _     | _     => :unprotected
-  :idle    | _     | _     => :late_start
-  :failed  | false | _     => :late_start
-  :failed  | true  | _     => :breakdown
-  :stopped | _     | _     => :stopped_early
-  :dry     | _     | _     => :dry_pond
-  :running | _     | true  => :weak_inversion
-  :running | _     | false => :outmatched
-}
+// Equipment takes about this long to have its full effect.
+const warm_up_minutes = 15
 
 fn cause_at(track: Track, minute: Int) -> Cause {
   sample = track.samples[minute]
   reading = sample.reading else return :silence
-  has_run = track.first_ran_at() is some(start) and start < minute
-  blame(sample.activity, has_run, track.block.equipment == :fan and reading.has_weak_inversion())
+  earlier = track.samples[..minute]
+  match sample.activity {
+    :absent => :unprotected
+    :failed if earlier.any(past => past.activity == :running) => :breakdown
+    :idle | :failed => :late_start
+    :stopped => :stopped_early
+    :dry => :dry_pond
+    :running if track.block.equipment == :fan and reading.has_weak_inversion() => :weak_inversion
+    :running if earlier.last_items(warm_up_minutes).any(past => past.activity != :running) =>
+      :catching_up
+    :running => :outmatched
+  }
 }
 
 pub fn findings(track: Track, spell: Spell) -> List<Finding> {

@@ -17,8 +17,8 @@ expect diagnose(:chapel, []) == "unprotected 100"
 expect diagnose(:walnut, []) == "late_start 100"
 
 test "a fault is a late start before the fan has run, and a breakdown after" {
-  expect diagnose(:walnut, [(5, :fault), (20, :start(0)), (30, :fault)])
-    == "late_start 20, outmatched 10, breakdown 70"
+  expect diagnose(:walnut, [(5, :fault), (20, :start(0)), (40, :fault)])
+    == "late_start 20, catching_up 15, outmatched 5, breakdown 60"
 }
 
 test "a weak inversion is blamed only while a fan is running" {

@@ -1,0 +1,62 @@
+import test_tabs { css }
+import ../driver { clock_text, open_at, scrub, select }
+
+with test_tabs
+
+test "each of the night's spells is put down to its own mishap" {
+  tab = open_at(7, 0)
+  for (spell, expected) in [
+    ("Sun Trap cold spell from 04:50", "No protection · 1 h 40"),
+    ("Quarry cold spell from 04:00", "No warm air aloft · 2 h 35"),
+    ("Walnut cold spell from 02:25", "Late start · 1 h 45, Catching up · 5 min"),
+    ("Fox Gully silent spell from 03:10", "Silent sensor · 3 h 35"),
+    ("School cold spell from 04:25", "Breakdown · 40 min, Catching up · 10 min"),
+    ("Cottage cold spell from 05:50", "Stopped early · 45 min"),
+    ("Millrace cold spell from 02:40", "Breakdown · 30 min, Catching up · 5 min"),
+    ("Millrace cold spell from 05:45", "Pond ran dry · 1 h 00"),
+  ] {
+    tab.click(spell)
+    expect tab.texts(css(".findings b")).join(", ") == expected
+  }
+}
+
+test "an explanation knows only what has happened by the clock" {
+  tab = open_at(7, 0)
+  tab.click("Walnut cold spell from 02:25")
+  expect tab.is_visible("The fan started at 04:10, 1 h 45 too late.")
+  expect tab.texts(css(".picker button")) == ["02:25–04:15 cold spell"]
+
+  scrub(tab, 2, 40)
+  expect tab.texts(css(".findings p")) == ["The buds are still waiting for the fan."]
+  expect tab.texts(css(".picker button")) == ["02:25–now cold spell"]
+  expect tab.texts(css(".explanation .events p"))
+    == ["Walnut Fan failed: flat battery.", "Tom “Walnut fan just clicks. Who has the jump leads?”"]
+
+  scrub(tab, 2, 24)
+  expect tab.count(css(".explanation")) == 0 and tab.count(css(".all-clear")) == 1
+}
+
+test "a spell that was picked stays picked when a later one begins" {
+  tab = open_at(4, 0)
+  tab.click("Millrace cold spell from 02:40")
+  scrub(tab, 6, 0)
+  expect tab.texts(css(".picker [aria-pressed=true]")) == ["02:40–03:15 cold spell"]
+  tab.click("05:45–now cold spell")
+  expect tab.texts(css(".findings b")) == ["Pond ran dry · 15 min"]
+}
+
+test "a starved fan and a silent sensor are explained with their readings" {
+  tab = open_at(4, 45)
+  select(tab, :quarry)
+  expect tab.texts(css(".explanation h3")) == ["45 min in danger, down to −1.6° at 04:45"]
+  expect tab.is_visible("The fan ran, but the air that it pulled down was 1.0° warmer at best.")
+  select(tab, :fox_gully)
+  expect tab.is_visible("1 h 35 unknown, and not counted as safe")
+  expect tab.is_visible("It last read −1.8° at 03:05, a margin of +0.4°.")
+}
+
+test "an event's time takes the clock there" {
+  tab = open_at(5, 0)
+  tab.click(css(".explanation button", text: "02:45"))
+  expect clock_text(tab) == "02:45"
+}
