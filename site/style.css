@@ -14,6 +14,7 @@
   --water: #6cc6ff;
   --silent: #c3b1f5;
   --aloft: #e9a178;
+  --lantern: #fff0cf;
   --chosen: #22324f;
   --muted-foreground: light-dark(#4b566b, #97a3ba);
   --hatching: repeating-linear-gradient(135deg, #8d7cc9 0 2px, #2f2a52 2px 5px);
@@ -29,7 +30,7 @@ html, body { background: var(--night); font-variant-numeric: tabular-nums; }
 
 .dashboard { display: flex; flex-direction: column; gap: 8px; min-height: 100dvh; padding: 10px 12px; background: var(--night); }
 .upper { display: grid; gap: 8px; grid-template-columns: minmax(0, 30.5%) minmax(0, 1fr) 132px; }
-.lower { display: grid; flex: 1; gap: 8px; }
+.lower { display: grid; flex: 1 1 350px; gap: 8px; grid-template: minmax(0, 1fr) / minmax(0, 30.5%) minmax(0, 1fr) 20%; contain: size; }
 
 .panel {
   display: flex;
@@ -48,6 +49,8 @@ html, body { background: var(--night); font-variant-numeric: tabular-nums; }
 .panel h2 { margin: 0; font: 600 15px/1.3 var(--font-heading); white-space: nowrap; }
 .panel :is(p, dl, dd, ol, ul) { margin: 0; padding: 0; list-style: none; }
 .panel small { font-size: 11px; color: var(--muted-foreground); }
+
+.panel .nothing-yet { max-width: 22em; margin: auto; padding: 12px 0; text-align: center; color: var(--muted-foreground); }
 
 .toned { color: var(--tone); }
 .scrolls { min-height: 0; overflow-y: auto; scrollbar-width: thin; scrollbar-color: #3a4763 transparent; }

@@ -4,6 +4,7 @@ import ./views/block_table { BlockTable }
 import ./views/estate_map { EstateMap }
 import ./views/inspector { Inspector }
 import ./views/pond_gauge { PondGauge }
+import ./views/route_list { RouteList }
 import ./views/timeline { Timeline }
 import ./views/top_bar { TopBar }
 
@@ -12,7 +13,7 @@ view Page() {
     <TopBar/>
     <Timeline/>
     <div class="upper"><EstateMap/><BlockTable/><PondGauge/></div>
-    <div class="lower"><Inspector/></div>
+    <div class="lower"><RouteList/><Inspector/></div>
     <tooltips.Tooltips/>
   </main>
 }

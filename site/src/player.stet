@@ -2,6 +2,7 @@
 // snapshot, which stops at the clock.
 import ./rules/clock { Minute, night_minutes }
 import ./rules/replay { replay }
+import ./rules/route
 import ./story/night
 
 const log = night.invent()
@@ -18,6 +19,7 @@ pub var is_playing = false
 pub var speed = Speed.steady
 
 pub live snapshot = replay(log, @now)
+pub live stops = route.plan(@snapshot.tracks)
 
 // Moving the clock by hand pauses it, so that the chosen moment stays on the screen.
 pub fn seek(minute: Int) {

@@ -53,3 +53,8 @@ pub fn findings(track: Track, spell: Spell) -> List<Finding> {
 
   found
 }
+
+// The findings for all of a block's cold and silent spells.
+pub fn so_far(track: Track) -> List<Finding> {
+  spells.troubles(track).flat_map(spell => findings(track, spell))
+}

@@ -27,12 +27,13 @@ pub view EstateMap() {
         <Terrain air={cold_air.estimate(player.snapshot)}/>
         <Pond/>
         for track in player.snapshot.tracks { <Plot block={track.block} sample={track.current()}/> }
+        <Route/>
       </svg>
     </Zoomable>
     <footer>
       <small>"Open air, estimated: 2°" <i class="ramp"></i> "−6°"</small>
       <small><i class="dashes"></i> "0° line"</small>
-      <small>"2 m contours"</small>
+      <small><i class="trail-key"></i> "Route"</small>
     </footer>
   </section>
 }
@@ -113,5 +114,19 @@ view Machine(block: Block, activity: Activity) {
       <path d={water_drop}/>
     }
     if activity is :failed | :dry { <path class="strike" d="M-9 9 9-9"/> }
+  </g>
+}
+
+// The route goes from gate to gate, and each block's gate is at its northwest corner.
+view Route() {
+  live gates = player.stops.map(stop => land.outline(stop.block)[0])
+
+  <g class="scouting">
+    if @gates.size > 1 { <path class="trail" d={scenery.line(@gates)}/> }
+    for index, gate in @gates key index {
+      <g class="pin" transform="translate({gate.x} {gate.y})">
+        <circle r="12"/><text y="5">{index + 1}</text>
+      </g>
+    }
   </g>
 }

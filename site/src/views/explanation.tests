@@ -33,7 +33,7 @@ test "an explanation knows only what has happened by the clock" {
     == ["Walnut Fan failed: flat battery.", "Tom “Walnut fan just clicks. Who has the jump leads?”"]
 
   scrub(tab, 2, 24)
-  expect tab.count(css(".explanation")) == 0 and tab.count(css(".all-clear")) == 1
+  expect tab.count(css(".explanation")) == 0 and tab.count(css(".inspector .nothing-yet")) == 1
 }
 
 test "a spell that was picked stays picked when a later one begins" {

@@ -3,7 +3,6 @@ h2 small { margin-left: 4px; font-family: var(--font-sans); font-weight: 400; }
 .halves { display: grid; flex: 1; grid-template-columns: minmax(0, 6fr) minmax(0, 5fr); gap: 14px; min-height: 0; }
 .record { display: flex; flex-direction: column; gap: 5px; }
 .record .achievement { padding-top: 5px; border-top: 1px solid var(--rule); font-size: 12px; }
-.all-clear { align-self: center; text-align: center; color: var(--muted-foreground); }
 
 .picker { display: flex; gap: 4px; }
 .picker button { padding: 2px 9px; border: 1px solid var(--tone); border-radius: 12px; font-size: 11px; white-space: nowrap; color: var(--tone); }

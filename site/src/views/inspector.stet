@@ -42,7 +42,7 @@ pub view Inspector() {
       if selection.spell is some(spell) {
         <Explanation key={(spell.block, spell.from)} spell={spell}/>
       } else {
-        <p class="all-clear">
+        <p class="nothing-yet">
           "No cold or silent spell here as of {time_text(player.now)}. "
           "Select a red or striped stretch in any row to see what was behind it."
         </p>

@@ -1,0 +1,31 @@
+import test_tabs { css }
+import ../driver { open_at, scrub }
+
+with test_tabs
+
+test "the route builds as the night goes on, and shrinks when it's wound back" {
+  tab = open_at(7, 0)
+  expect tab.texts(css(".stop b")).join(", ")
+    == "Millrace, Heron Flat, Fox Gully, Quarry, School, Cottage, Walnut, Sun Trap, Chapel, Orchard"
+  expect tab.texts(css(".stop small"))[..3] == ["Pond ran dry", "Pond ran dry", "Silent sensor"]
+  scrub(tab, 22, 30)
+  expect tab.texts(css(".stop b")) == ["Orchard"]
+    and tab.texts(css(".evidence")) == ["0 min silent"]
+  scrub(tab, 22, 29)
+  expect tab.count(css(".stop, .pin")) == 0 and tab.count(css(".route .nothing-yet")) == 1
+}
+
+test "a stop gives the cold that was measured there" {
+  // Quarry's nine readings since 04:00 are 0, 0, 1, 1, 1, 2, 3, 3 and 4 tenths below its limit.
+  tab = open_at(4, 45)
+  tab.click(css(".stop b", text: "Quarry"))
+  expect tab.texts(css(".stop[aria-pressed=true] .evidence")) == ["7.5 °·min"]
+  expect tab.texts(css(".plot.chosen .title")) == ["Quarry"]
+}
+
+test "the map's trail visits the gates in the list's order" {
+  tab = open_at(3, 5)
+  expect tab.texts(css(".stop b")) == ["Millrace", "Orchard", "Walnut"]
+  expect tab.attribute(css(".trail"), "d") == "M424.0 250.0 44.0 296.0 318.0 158.0"
+  expect tab.texts(css(".pin")) == ["1", "2", "3"]
+}
