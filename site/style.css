@@ -10,11 +10,13 @@
   --night: #0a0f1a;
   --panel: #111827;
   --rule: #232d42;
+  --faint-rule: #1b2437;
   --cold: #ff6b81;
   --water: #6cc6ff;
   --silent: #c3b1f5;
   --aloft: #e9a178;
   --lantern: #fff0cf;
+  --hovered: #172136;
   --chosen: #22324f;
   --muted-foreground: light-dark(#4b566b, #97a3ba);
   --hatching: repeating-linear-gradient(135deg, #8d7cc9 0 2px, #2f2a52 2px 5px);

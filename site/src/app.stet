@@ -3,6 +3,7 @@ import widgets/tooltips
 import ./views/block_table { BlockTable }
 import ./views/estate_map { EstateMap }
 import ./views/inspector { Inspector }
+import ./views/notebook { Notebook }
 import ./views/pond_gauge { PondGauge }
 import ./views/route_list { RouteList }
 import ./views/timeline { Timeline }
@@ -13,7 +14,7 @@ view Page() {
     <TopBar/>
     <Timeline/>
     <div class="upper"><EstateMap/><BlockTable/><PondGauge/></div>
-    <div class="lower"><RouteList/><Inspector/></div>
+    <div class="lower"><RouteList/><Inspector/><Notebook/></div>
     <tooltips.Tooltips/>
   </main>
 }

@@ -2,9 +2,9 @@
 .blocks > :global(div) { flex: 1; border: 0; background: none; }
 .blocks :global(table) { height: 100%; font-size: inherit; }
 .blocks :global(tr) { --row-background: var(--panel); cursor: pointer; }
-.blocks :global(tbody tr:hover) { --row-background: #172136; }
+.blocks :global(tbody tr:hover) { --row-background: var(--hovered); }
 .blocks :global(tbody tr.chosen) { --row-background: var(--chosen); }
-.blocks :global(:is(th, td)) { height: 24px; padding: 0 5px; border-color: #1b2437; white-space: nowrap; }
+.blocks :global(:is(th, td)) { height: 24px; padding: 0 5px; border-color: var(--faint-rule); white-space: nowrap; }
 .blocks :global(thead th) { height: 28px; font-size: 11px; background: var(--panel); }
 .blocks :global(th:not([aria-sort$=ending]) button svg) { display: none; }
 .blocks :global(.night) { width: 100%; min-width: 130px; }

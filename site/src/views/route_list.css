@@ -12,7 +12,7 @@
   text-align: start;
   white-space: nowrap;
 }
-.stop:hover { background: #172136; }
+.stop:hover { background: var(--hovered); }
 .stop[aria-pressed="true"] { background: var(--chosen); }
 .rank { border-radius: 50%; background: var(--lantern); font-size: 11px; font-weight: 700; line-height: 19px; text-align: center; color: var(--night); }
 

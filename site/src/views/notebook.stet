@@ -1,0 +1,48 @@
+// The night's log, and the lessons that it holds for tonight.
+import widgets/tabs
+import ../player
+import ../rules/events
+import ../rules/lessons { Lesson }
+import ../selection
+import ./event_list { EventList }
+
+type Leaf = log | tonight
+
+pub view Notebook() {
+  var leaf = Leaf.log
+  live learned = lessons.so_far(player.snapshot)
+
+  <section class="panel notebook">
+    <tabs.Tabs
+      id="notebook"
+      aria-label="Notebook"
+      items={Leaf.all}
+      selected={@leaf}
+      on.select={@leaf = value}
+    >
+      view label(item) {
+        match item {
+          :log => "Radio and log"
+          :tonight => "For tonight ({@learned.size})"
+        }
+      }
+    </tabs.Tabs>
+    <tabs.Panel key={@leaf} id="notebook" class="scrolls">
+      match @leaf {
+        :log => <EventList events={events.so_far(player.snapshot).reversed()}/>
+        :tonight => <Lessons learned={@learned}/>
+      }
+    </tabs.Panel>
+  </section>
+}
+
+view Lessons(learned: [Lesson]) {
+  if learned.is_empty() { <p class="nothing-yet">"Nothing has gone wrong yet."</p> }
+  for lesson in learned key (lesson.block, lesson.advice) {
+    <button class="plain lesson" on.click={selection.select_block(lesson.block)}>
+      <b>{lesson.block.title}</b>
+      <small>{lesson.cost}</small>
+      <span>{lesson.advice}</span>
+    </button>
+  }
+}

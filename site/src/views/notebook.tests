@@ -1,0 +1,34 @@
+import test_tabs { css }
+import ../driver { open_at, scrub }
+
+with test_tabs
+
+test "the log has the newest event first, and none from after the clock" {
+  tab = open_at(23, 50)
+  expect tab.texts(css(".notebook .events button"))
+    == ["23:50", "23:48", "22:50", "22:50", "22:30", "22:15", "21:00"]
+  expect tab.texts(css(".notebook .events p"))[0] == "Millrace Sprinklers started at 1.1 m³/min."
+}
+
+test "lessons appear as things go wrong, and lead to their blocks" {
+  tab = open_at(22, 0)
+  tab.click("For tonight (0)")
+  expect tab.is_visible("Nothing has gone wrong yet.")
+
+  scrub(tab, 2, 30)
+  expect tab.texts(css(".lesson small"))
+    == ["162.5 m³ of water wasted", "Silent sensor, 20 min", "Late start, 5 min"]
+  expect tab.is_visible("Test the fan by day, and start when the buds reach −0.1°.")
+  tab.click(css(".lesson b", text: "Willow"))
+  expect tab.texts(css("tr.chosen .name b")) == ["C3"]
+}
+
+test "a fan is advised only where there was warm air for it" {
+  tab = open_at(7, 0)
+  tab.click("For tonight (12)")
+  expect tab.texts(css(".lesson b"))[9..11] == ["Sun Trap", "Chapel"]
+  expect tab.texts(css(".lesson span"))[9..11] == [
+    "Set out frost candles. A fan would find no warm air here.",
+    "Bring in a portable fan. There was warmer air overhead.",
+  ]
+}
