@@ -30,10 +30,6 @@ html, body { background: var(--night); font-variant-numeric: tabular-nums; }
 .is-unknown { --tone: var(--silent); --tone-fill: #7565ad; }
 .is-safe { --tone: #7fd6a4; --tone-fill: #23493f; }
 
-.dashboard { display: flex; flex-direction: column; gap: 8px; min-height: 100dvh; padding: 10px 12px; background: var(--night); }
-.upper { display: grid; gap: 8px; grid-template-columns: minmax(0, 30.5%) minmax(0, 1fr) 132px; }
-.lower { display: grid; flex: 1 1 350px; gap: 8px; grid-template: minmax(0, 1fr) / minmax(0, 30.5%) minmax(0, 1fr) 20%; contain: size; }
-
 .panel {
   display: flex;
   flex-direction: column;

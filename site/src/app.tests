@@ -67,3 +67,33 @@ test "the timeline draws only what has happened" {
   expect tab.attribute(css(".layer.is-unknown"), "d") == "M0 0H90V-1H110V0H325V-1H340V-2H360V0Z"
   expect (tab.count(css(".tick")), tab.count(css(".tick.fault"))) == (8, 2)
 }
+
+test "nothing spills sideways, from a phone to a wide screen" {
+  tab = open_at(7, 0)
+  for width in [390, 720, 1024, 1260, 1400, 1920] {
+    tab.resize(width, 900)
+    expect not tab.overflows_horizontally(css("html"))
+    expect tab.bounding_box(css(".blocks table")).width <= tab.bounding_box(css(".blocks")).width
+  }
+}
+
+test "selecting a spell scrolls to its explanation only if that's out of sight" {
+  tab = open_at(7, 0)
+  tab.resize(1440, 900)
+  tab.click("School cold spell from 04:25")
+  expect tab.bounding_box(css("main")).y == 0.0
+  tab.resize(390, 800)
+  tab.click("Quarry cold spell from 04:00")
+  expect 0.0 < tab.bounding_box(css(".findings")).y < 800.0
+}
+
+test "dragging along the timeline moves the clock with the pointer" {
+  tab = open_tab("/")
+  width = tab.bounding_box(css(".sky")).width
+  tab.point_at(css(".sky"), width * 0.2, 20.0)
+  tab.pointer_down()
+  expect clock_text(tab) == "23:00"
+  tab.point_at(css(".sky"), width * 0.9, 20.0)
+  expect clock_text(tab) == "06:00"
+  tab.pointer_up()
+}

@@ -18,9 +18,12 @@ pub live spell: Spell? =
 pub fn select_block(chosen: Block) {
   @block = chosen
   @spell_start = none
+
+  // On a small screen, the answer would otherwise appear out of sight.
+  Window.scroll_into_view("inspector")
 }
 
 pub fn select_spell(chosen: Spell) {
-  @block = chosen.block
+  select_block(chosen.block)
   @spell_start = chosen.from
 }

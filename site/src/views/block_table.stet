@@ -48,7 +48,7 @@ fn row_for(track: Track) -> BlockRow {
 
 const columns = [
   data_table.column("block", "Block"),
-  data_table.column("limit", "Stage · limit"),
+  data_table.column("limit", "Limit"),
   data_table.column("buds", "Buds"),
   data_table.column("margin", "Margin"),
   data_table.column("inversion", "Inversion"),

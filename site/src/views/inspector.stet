@@ -29,7 +29,7 @@ fn achievement(snapshot: Snapshot, block: Block) -> Text {
 pub view Inspector() {
   live block = selection.block
 
-  <section class="panel inspector">
+  <section id="inspector" class="panel inspector">
     <header>
       <h2>{@block.label()} <small>" {@block.variety} · {@block.stage.label}"</small></h2>
       <SpellPicker/>

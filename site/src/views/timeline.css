@@ -10,7 +10,7 @@ svg { position: absolute; inset: 0; width: 100%; height: 100%; }
 
 .caption, .sunrise { position: absolute; font-size: 11px; }
 .caption { left: 10px; bottom: 4px; color: var(--muted-foreground); }
-.sunrise { top: 0; bottom: 0; padding: 7px 0 0 28px; border-left: 1px dashed #ffe2b8aa; color: #fff4e2; }
+.sunrise { top: 0; bottom: 0; padding: 7px 0 0 22px; border-left: 1px dashed #ffe2b8aa; color: #fff4e2; }
 .tick { position: absolute; top: 0; width: 2px; height: 6px; background: var(--water); }
 .tick.fault { height: 10px; background: var(--cold); }
 
@@ -33,3 +33,6 @@ input::-moz-range-thumb { width: 2px; height: 44px; border: 0; }
 .hours span { position: absolute; top: 3px; translate: -50%; }
 .hours span:first-child { translate: 0; }
 .hours span:last-child { translate: -100%; }
+
+@media (width < 1000px) { .sunrise { padding: 0; font-size: 0; } }
+@media (width < 700px) { .hours span:nth-child(even) { display: none; } }

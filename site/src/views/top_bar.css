@@ -15,3 +15,10 @@ hgroup p { margin: 0; font-size: 12px; color: var(--muted-foreground); }
 .census dd { margin: 0; font-size: 21px; font-weight: 600; line-height: 1.1; color: var(--tone); }
 .census dt { font-size: 11px; color: var(--muted-foreground); white-space: nowrap; }
 .census .zero dd { color: var(--muted-foreground); font-weight: 400; }
+
+@media (width < 700px) {
+  .top-bar { justify-content: space-between; gap: 8px 0; padding: 0; }
+  .clock { gap: 6px; }
+  .transport { width: 100%; justify-content: center; }
+  .census { flex: 1; justify-content: space-between; }
+}
