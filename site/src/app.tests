@@ -97,3 +97,27 @@ test "dragging along the timeline moves the clock with the pointer" {
   expect clock_text(tab) == "06:00"
   tab.pointer_up()
 }
+
+test "the keys move the clock, and stop at the end of the night" {
+  tab = open_at(6, 30)
+  for (key, time) in [
+    ("j", "06:15"), (",", "06:14"), ("n", "06:20"), (".", "06:21"), ("p", "06:20"), ("l", "06:35"),
+    ("l", "06:50"), ("l", "07:00"),
+  ] {
+    tab.press(key)
+    expect clock_text(tab) == time
+  }
+
+  tab.press("k")
+  expect tab.is_visible("Pause")
+}
+
+test "the guide gives each stage's limit" {
+  tab = open_tab("/")
+  tab.click("Guide")
+  expect tab.texts(css(".limits dd")) == ["−9.4°", "−3.5°", "−2.2°", "−1.7°", "−1.1°"]
+  tab.click("Close")
+  expect tab.count(css(".guide")) == 0
+  tab.press("?")
+  expect tab.is_visible("Back 15 minutes")
+}

@@ -4,7 +4,7 @@ import ../player { Speed }
 import ../rules/buds { Condition }
 import ../rules/clock { duration_text, sunrise, time_text }
 
-pub view TopBar() {
+pub view TopBar(on.guide) {
   <header class="top-bar">
     <hgroup>
       <h1>"Frost Night Replay"</h1>
@@ -24,6 +24,14 @@ pub view TopBar() {
         </div>
       }
     </dl>
+    <button
+      class="icon ghost"
+      aria-label="Guide"
+      data-tip="How to read the night"
+      on.click={on.guide()}
+    >
+      <Icon name={icons.info}/>
+    </button>
   </header>
 }
 
