@@ -29,13 +29,13 @@ text { fill: white; font-size: 15px; text-anchor: middle; paint-order: stroke; s
 @keyframes spin { to { rotate: 180deg; } }
 @keyframes spray { to { stroke-dashoffset: -6; } }
 
-.scouting { pointer-events: none; }
+.pin { pointer-events: none; }
 .trail { fill: none; stroke: var(--lantern); stroke-width: 2; stroke-linecap: round; stroke-dasharray: 0.1 5.5; }
 .pin circle { fill: var(--lantern); stroke: var(--night); stroke-width: 1.5; }
 .pin text { fill: var(--night); stroke: none; font-weight: 700; }
 
 footer { display: flex; flex-wrap: wrap; justify-content: space-between; gap: 0 10px; padding: 5px 10px; }
 footer i { display: inline-block; margin: 0 5px; vertical-align: middle; }
-.ramp { width: 56px; height: 8px; border-radius: 2px; background: linear-gradient(90deg, #162124, #182c59, #294d8e, #5583c3, #acd0f8); }
+.ramp { width: 56px; height: 8px; border-radius: 2px; background: linear-gradient(90deg, #162124, #17284e 25%, #203d79 25%, #3660a3, #6391ce, #acd0f8); }
 .trail-key { width: 18px; border-top: 2px dotted var(--lantern); }
 .dashes { width: 18px; border-top: 2px dashed #bfe6ff; }

@@ -16,6 +16,9 @@ const fan_blades = "M0 0C4-5 14-4 14 0S4 5 0 0-14-4-14 0-4 5 0 0Z"
 const water_drop = "M0-8C3-3 6 0 6 3A6 6 0 0 1-6 3C-6 0-3-3 0-8Z"
 
 pub view EstateMap() {
+  // The route goes from gate to gate, and each block's gate is at its northwest corner.
+  live gates = player.stops.map(stop => land.outline(stop.block)[0])
+
   <section class="panel map" class.moving={player.is_playing}>
     <Zoomable label="Contour map of the estate" fills={true}>
       <svg
@@ -26,8 +29,9 @@ pub view EstateMap() {
         <Patterns/>
         <Terrain air={cold_air.estimate(player.snapshot)}/>
         <Pond/>
+        if @gates.size > 1 { <path class="trail" d={scenery.line(@gates)}/> }
         for track in player.snapshot.tracks { <Plot block={track.block} sample={track.current()}/> }
-        <Route/>
+        for index, gate in @gates key index { <Pin place={gate} rank={index + 1}/> }
       </svg>
     </Zoomable>
     <footer>
@@ -117,16 +121,8 @@ view Machine(block: Block, activity: Activity) {
   </g>
 }
 
-// The route goes from gate to gate, and each block's gate is at its northwest corner.
-view Route() {
-  live gates = player.stops.map(stop => land.outline(stop.block)[0])
-
-  <g class="scouting">
-    if @gates.size > 1 { <path class="trail" d={scenery.line(@gates)}/> }
-    for index, gate in @gates key index {
-      <g class="pin" transform="translate({gate.x} {gate.y})">
-        <circle r="12"/><text y="5">{index + 1}</text>
-      </g>
-    }
+view Pin(place: land.Point, rank: Int) {
+  <g class="pin" transform="translate({place.x} {place.y})">
+    <circle r="12"/><text y="5">{rank}</text>
   </g>
 }

@@ -18,6 +18,16 @@ test "freezing air fills the valley from the bottom" {
   expect frost_height(tab) == "36"
 }
 
+test "the valley floor is painted colder than the ridge, and the pond shrinks as it drains" {
+  tab = open_at(0, 0)
+  expect tab.attribute(css(".contour:first-child"), "fill") == "rgb(22 33 36)"
+
+  // The floor is at about −5.5° by 06:10, which is nearly the palest color.
+  scrub(tab, 6, 10)
+  expect (tab.attribute(css(".contour:nth-child(30)"), "fill") else "").starts_with("rgb(15")
+  expect tab.attribute(css(".pond-water"), "transform") == "scale(0)"
+}
+
 test "the map agrees with the rows" {
   tab = open_at(4, 45)
   expect tab.texts(css(".plot .degrees")) == tab.texts(css(".blocks td strong"))

@@ -2,10 +2,12 @@
 import ../map/cold_air { Profile }
 import ../map/scenery
 
-// From 0 at 2° and above, to 1 at −6° and below. The legend in estate_map.css has the same colors.
+// From 0 at 2° and above, to 1 at −6° and below. It jumps at 0°, so that the freezing air has a
+// shore. The legend in estate_map.css has the same colors.
 fn chill(air: Profile?, height: Int) -> F64 {
   profile = air else return 0.0
-  ((2.0 - profile.degrees(F64(height) - 1.0)) / 8.0).clamp(0.0, 1.0)
+  degrees = profile.degrees(F64(height) - 1.0)
+  if degrees > 0.0 { max(0.0, 0.2 - degrees / 10.0) } else { min(1.0, 0.4 - degrees / 10.0) }
 }
 
 // The contour that's nearest to 0°, if freezing air lies on the hillside at all.
