@@ -7,13 +7,13 @@ import ./units { water_text }
 
 pub type Kind = radio | equipment | alarm | sensor
 
-// `source` is who spoke, or what it happened to.
+// `source` is who spoke, or else the subject of the sentence that `words` finishes.
 pub data Event { at: Int, kind: Kind, block: Block?, source: Text, words: Text }
 
 pub fn so_far(snapshot: Snapshot) -> List<Event> {
   var events = snapshot.past.switches.map(switch_event)
   if snapshot.water.ran_dry_at() is some(at) {
-    events.push(Event { at, kind: :alarm, block: none, source: "Pond", words: "Ran dry." })
+    events.push(Event { at, kind: :alarm, block: none, source: "Pond", words: "ran dry." })
   }
 
   for track in snapshot.tracks {
@@ -44,7 +44,7 @@ fn switch_event(switch: Switch) -> Event {
 
   reason = if switch.reason.is_empty() { "" } else { ": {switch.reason}" }
   kind: Kind = if switch.change == :fault { :alarm } else { :equipment }
-  words = "{block.equipment.label} {action}{reason}."
+  words = "{block.equipment.name} {action}{reason}."
   Event { at: switch.at, kind, block, source: block.title, words }
 }
 
@@ -56,11 +56,11 @@ fn sensor_events(spell: Spell, now: Int) -> List<Event> {
     kind: :sensor,
     block,
     source: block.title,
-    words: "Sensor went silent.",
+    words: "sensor went silent.",
   }
 
   if spell.is_ongoing(now) { return [lost] }
-  [lost, Event { ..lost, at: spell.until, words: "Sensor came back." }]
+  [lost, Event { ..lost, at: spell.until, words: "sensor came back." }]
 }
 
 const lead_up_minutes = 30

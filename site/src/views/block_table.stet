@@ -20,7 +20,7 @@ data BlockRow {
   buds: Int?,
   margin: Int?,
   inversion: Int?,
-  is_inversion_weak: Bool,
+  is_fan_starved: Bool,
   activity: Activity,
   danger: Int,
   unknown: Int,
@@ -38,7 +38,9 @@ fn row_for(track: Track) -> BlockRow {
     buds: sample.reading?.buds,
     margin: sample.reading.map(reading => stage.margin(reading.buds)),
     inversion: sample.reading.map(reading => reading.inversion()),
-    is_inversion_weak: sample.reading is some(reading) and reading.has_weak_inversion(),
+    is_fan_starved: track.block.equipment == :fan
+      and sample.reading is some(reading)
+      and reading.has_weak_inversion(),
     activity: sample.activity,
     danger: track.minutes(:danger),
     unknown: track.minutes(:unknown),
@@ -112,7 +114,7 @@ view Cell(row: BlockRow, field: Text) {
     }
     "buds" => <strong>{row.buds.map(degrees_text) else "?"}</strong>
     "margin" => <span class="margin">{row.margin.map(difference_text) else "Silent"}</span>
-    "inversion" => <Inversion strength={row.inversion} is_weak={row.is_inversion_weak}/>
+    "inversion" => <Inversion strength={row.inversion} is_weak={row.is_fan_starved}/>
     "activity" => <Machine block={row.block} activity={row.activity}/>
     "danger" => <Time minutes={row.danger} tone={:danger}/>
     "unknown" => <Time minutes={row.unknown} tone={:unknown}/>

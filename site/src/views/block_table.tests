@@ -11,7 +11,9 @@ test "a row measures its block against its own limit" {
     == "First leaf −1.7° | −3.5° | −1.8° | +5.7° | Fault | 20 min | – | 1 h 40"
   expect row_text(tab, :sink) == "Dormant −9.4° | −4.7° | +4.7° | +5.6° | None | – | – | –"
   expect tab.texts(css("tr.is-danger .name b")) == ["A4", "B4"]
-  expect tab.texts(css(".inversion.weak")) == ["+0.7°", "+0.5°", "+1.0°"]
+
+  // Ridge and Sun Trap have even less inversion, but no fan to let down.
+  expect tab.texts(css(".inversion.weak")) == ["+1.0°"]
 }
 
 test "a silent sensor's row shows no old figures" {

@@ -30,7 +30,7 @@ test "an explanation knows only what has happened by the clock" {
   expect tab.texts(css(".findings p")) == ["The buds are still waiting for the fan."]
   expect tab.texts(css(".picker button")) == ["02:25–now cold spell"]
   expect tab.texts(css(".explanation .events p"))
-    == ["Walnut Fan failed: flat battery.", "Tom “Walnut fan just clicks. Who has the jump leads?”"]
+    == ["Walnut fan failed: flat battery.", "Tom “Walnut fan just clicks. Who has the jump leads?”"]
 
   scrub(tab, 2, 24)
   expect tab.count(css(".explanation")) == 0 and tab.count(css(".inspector .nothing-yet")) == 1

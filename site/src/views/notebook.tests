@@ -7,7 +7,7 @@ test "the log has the newest event first, and none from after the clock" {
   tab = open_at(23, 50)
   expect tab.texts(css(".notebook .events button"))
     == ["23:50", "23:48", "22:50", "22:50", "22:30", "22:15", "21:00"]
-  expect tab.texts(css(".notebook .events p"))[0] == "Millrace Sprinklers started at 1.1 m³/min."
+  expect tab.texts(css(".notebook .events p"))[0] == "Millrace sprinklers started at 1.1 m³/min."
 }
 
 test "lessons appear as things go wrong, and lead to their blocks" {
