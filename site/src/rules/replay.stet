@@ -14,7 +14,29 @@ pub data Snapshot { now: Minute, past: Logbook, water: Water, tracks: List<Track
 
 pub fn Snapshot.track(self, block: Block) -> read Track { @tracks[Int(block)] }
 
-pub fn replay(log: Logbook, now: Minute) -> Snapshot { snapshot_of(log.until(now), now) }
+pub fn replay(log: Logbook, now: Minute) -> Snapshot {
+  claim result.now == now and result.past == log.until(now)
+  claim result.water == pond.water_at(full_pond, result.past.switches, now)
+  claim result.tracks.map(track => track.block) == Block.all
+  claim every track in result.tracks { track.now() == now }
+  claim every track in result.tracks { is_unknown_just_when_silent(track, result.past) }
+  claim every track in result.tracks { is_judged_by_latest_reading(track, result.past) }
+
+  snapshot_of(log.until(now), now)
+}
+
+spec fn is_unknown_just_when_silent(track: Track, past: Logbook) -> Bool {
+  every minute, sample in track.samples {
+    (sample.condition == :unknown) == not past.readings.any(r => covers(r, track.block, minute))
+  }
+}
+
+spec fn is_judged_by_latest_reading(track: Track, past: Logbook) -> Bool {
+  every minute, sample in track.samples {
+    sample.reading == past.readings.last_where(r => covers(r, track.block, minute))
+      and sample.condition == track.block.stage.judge(sample.reading?.buds)
+  }
+}
 
 // Two nights that are the same up to a moment give the same snapshot of it, whatever follows.
 pub proof fn ignores_the_future(one: Logbook, other: Logbook, now: Minute) {
@@ -31,19 +53,6 @@ fn snapshot_of(take past: Logbook, now: Minute) -> Snapshot {
 }
 
 fn track_of(past: Logbook, pond_levels: [Int], block: Block, now: Minute) -> Track {
-  claim result.block == block and result.now() == now
-
-  // A minute is unknown exactly when the block's sensor hadn't reported in the last five.
-  claim every minute, sample in result.samples {
-    (sample.condition == :unknown) == not past.readings.any(r => covers(r, block, minute))
-  }
-
-  // Any other minute is judged by the latest reading, against this block's own stage.
-  claim every minute, sample in result.samples {
-    sample.condition
-      == block.stage.judge(past.readings.last_where(r => covers(r, block, minute))?.buds)
-  }
-
   readings = sensors.by_minute(past.readings, block, now)
   samples = List.filled_by(now + 1, minute => Sample {
     reading: readings[minute],
