@@ -38,6 +38,9 @@ spec fn demand(switches: [Switch], minute: Int) -> Int {
 
 fn Pond.run_minute(edit self, switches: [Switch], minute: Minute) {
   claim @full == old @full and @level == max(0, old @level - demand(switches, minute))
+  claim every block: Block {
+    @level == 0 or @sprinkled_on(block) == old @sprinkled_on(block) + flow(switches, block, minute)
+  }
 
   for block in Block.all { @sprinkle(block, flow(switches, block, minute)) }
 }
@@ -45,13 +48,26 @@ fn Pond.run_minute(edit self, switches: [Switch], minute: Minute) {
 // `levels` has the pond's level at each minute, and ends with the present one.
 pub data Water { pond: Pond, levels: List<Int> }
 
+// The level is down by all that was asked for before `now`, or else the pond is empty. Until it is,
+// each block has had just what its own sprinklers asked for.
+spec fn matches_sprinklers(pond: Pond, switches: [Switch], now: Int) -> Bool {
+  pond.level == max(0, pond.full - range_list(0, now).sum(minute => demand(switches, minute)))
+    and every block: Block {
+      pond.level == 0
+        or pond.sprinkled_on(block)
+          == range_list(0, now).sum(minute => flow(switches, block, minute))
+    }
+}
+
 pub fn water_at(full: Size, switches: [Switch], now: Minute) -> Water {
-  spec asked = range_list(0, now).sum(minute => demand(switches, minute))
-  claim result.pond.full == full and result.pond.level == max(0, full - asked)
+  claim result.pond.full == full and matches_sprinklers(result.pond, switches, now)
   claim result.levels.size == now + 1 and result.levels[now] == result.pond.level
 
   var pond = Pond { full, level: full }, levels: List<Int> = [full]
   for minute in 0..now {
+    // The prover can find this by itself, but only by a long search.
+    invariant pond.full == full and matches_sprinklers(pond, switches, minute)
+
     pond.run_minute(switches, minute)
     levels.push(pond.level)
   }
