@@ -14,6 +14,7 @@ text { fill: white; font-size: 15px; text-anchor: middle; paint-order: stroke; s
 .pond-water { fill: #134a82; stroke: #cfeaff; vector-effect: non-scaling-stroke; }
 
 .plot { cursor: pointer; stroke-linejoin: round; }
+.plot:not(:focus-visible) { outline: none; }
 .ground { fill: var(--tone-fill); fill-opacity: 0.78; }
 .is-safe .ground { fill-opacity: 0.3; }
 .rows { fill: url(#vines); stroke: var(--tone); stroke-width: 1.4; }

@@ -95,6 +95,7 @@ view Plot(block: Block, sample: Sample) {
     aria-label="{block.title} on the map: {sample.condition.label}"
     on.click={selection.select_block(block)}
     on.keydown.enter={selection.select_block(block)}
+    on.keydown.space.prevent={selection.select_block(block)}
   >
     <path class="ground" d={@outline}/>
     <path class="rows" d={@outline}/>

@@ -43,4 +43,6 @@ test "a block is selected on the map by the pointer or the keyboard" {
   expect tab.texts(css("tr.chosen .name b")) == ["B4"]
   tab.press_in("Willow on the map: Safe", "enter")
   expect tab.texts(css(".plot.chosen .title")) == ["Willow"]
+  tab.press_in("Ridge on the map: Safe", "space")
+  expect tab.texts(css(".plot.chosen .title")) == ["Ridge"]
 }

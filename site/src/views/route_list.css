@@ -1,11 +1,13 @@
-.route li { margin: 0; }
+/* The stops close up in a short window, so that all ten fit. */
+.route ol { display: flex; flex-direction: column; }
+.route li { display: flex; flex: 0 1 30px; margin: 0; }
 .stop {
   display: grid;
   grid-template-columns: 19px 64px 96px minmax(0, 1fr) minmax(72px, auto);
   align-items: center;
   gap: 6px;
   width: 100%;
-  min-height: 27px;
+  min-height: 20px;
   padding: 0 4px;
   border-radius: 4px;
   font-size: 12px;
