@@ -66,6 +66,11 @@ test "the timeline draws only what has happened" {
   expect tab.attribute(css(".layer.is-danger"), "d") == "M0 0H325V-1H340V-2H360V0Z"
   expect tab.attribute(css(".layer.is-unknown"), "d") == "M0 0H90V-1H110V0H325V-1H340V-2H360V0Z"
   expect (tab.count(css(".tick")), tab.count(css(".tick.fault"))) == (8, 2)
+
+  // Walnut was near its limit from 01:25, and School from 01:40 until its fan took hold.
+  scrub(tab, 2, 0)
+  expect tab.count(css(".layer")) == 3
+  expect tab.attribute(css(".layer.is-near"), "d") == "M0 0H90V-1H110V0H265V-1H280V-2H285V-1H300V0Z"
 }
 
 test "nothing spills sideways, from a phone to a wide screen" {

@@ -29,3 +29,15 @@ test "the map's trail visits the gates in the list's order" {
   expect tab.attribute(css(".trail"), "d") == "M424.0 250.0 44.0 296.0 318.0 158.0"
   expect tab.texts(css(".pin")) == ["1", "2", "3"]
 }
+
+test "a bar never passes silence off as measured cold" {
+  // Walnut's 65.5 fills its bar. Fox Gully's 95 silent minutes weigh 47.5, which is 72.5% of that.
+  tab = open_at(4, 45)
+  for (part, width) in [
+    ("li:nth-child(1) .measured", "width: 100%"),
+    ("li:nth-child(3) .measured", "width: 0%"),
+    ("li:nth-child(3) .assumed", "width: 72.5"),
+  ] {
+    expect (tab.attribute(css(part), "style") else "").contains(width)
+  }
+}
