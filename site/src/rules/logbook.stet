@@ -44,6 +44,11 @@ pub fn Logbook.new(
   switches: [Switch] = [],
   notes: [Note] = [],
 ) -> Logbook {
+  // Filing the events loses none, and adds none.
+  claim is_permutation(result.readings, readings)
+  claim is_permutation(result.switches, switches)
+  claim is_permutation(result.notes, notes)
+
   Logbook {
     readings: readings.sorted_by(reading => reading.at),
     switches: switches.sorted_by(switch => switch.at),
@@ -59,6 +64,11 @@ pub fn Logbook.until(self, now: Minute) -> Logbook {
   claim every reading in @readings { reading.at > now or result.readings.has(reading) }
   claim every switch in @switches { switch.at > now or result.switches.has(switch) }
   claim every note in @notes { note.at > now or result.notes.has(note) }
+
+  // Nothing is made up or repeated, and events in the same minute keep their order.
+  claim result.readings == @readings.filter(reading => reading.at <= now)
+  claim result.switches == @switches.filter(switch => switch.at <= now)
+  claim result.notes == @notes.filter(note => note.at <= now)
 
   Logbook {
     readings: @readings.filter(reading => reading.at <= now),

@@ -1,7 +1,7 @@
 // Which minutes a block's sensor can speak for.
 import ./clock { Minute }
 import ./estate { Block }
-import ./logbook { Reading }
+import ./logbook { Logbook, Reading }
 
 // Sensors report this often. A reading stands until the next one is due, and no longer.
 pub const report_minutes = 5
@@ -26,4 +26,14 @@ pub fn by_minute(readings: [Reading], block: Block, now: Minute) -> List<Reading
   }
 
   standing
+}
+
+// The reading that stands is the newest that the block had sent by that minute.
+pub proof fn newest_reading_stands(log: Logbook, block: Block, now: Minute, minute: Minute) {
+  require minute <= now
+  claim if by_minute(log.readings, block, now)[minute] is some(standing) {
+    every other in log.readings {
+      if other.block == block and other.at <= minute { other.at <= standing.at }
+    }
+  }
 }

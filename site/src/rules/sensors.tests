@@ -17,6 +17,11 @@ test "the newest reading stands, whatever order they were filed in" {
   expect temperatures([reading(3, 2), reading(0, 1)], 8) == "11122222?"
 }
 
+test "of two readings in one minute, the one that was filed last stands" {
+  expect temperatures([reading(2, 3), reading(2, 1), reading(0, 9)], 3) == "9911"
+  expect temperatures([reading(2, 1), reading(2, 3), reading(0, 9)], 3) == "9933"
+}
+
 test "neither another block's reading nor a later one fills a gap" {
   expect temperatures([reading(0, 1, block: :ridge), reading(9, 2)], 3) == "????"
 }
