@@ -10,6 +10,13 @@ test "equipment does what its latest switch said" {
   expect seen == [:idle, :running, :failed, :running, :running, :stopped]
 }
 
+test "of two switches in one minute, the one that was filed last holds" {
+  start = Switch { at: 3, block: :willow, change: :start(5) }
+  fault = Switch { at: 3, block: :willow, change: :fault }
+  expect flow(Logbook(switches: [start, fault]).switches, :willow, 3) == 0
+  expect flow(Logbook(switches: [fault, start]).switches, :willow, 3) == 5
+}
+
 test "open sprinklers are dry once the pond is" {
   switches = [Switch { at: 0, block: :willow, change: :start(5) }]
   expect activity(switches, :willow, 9, true) == :running
