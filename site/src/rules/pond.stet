@@ -12,8 +12,15 @@ pub type Pond {
 }
   // The pond has dropped by exactly what the blocks have been given.
   claim @full - @level == @sprinkled.values().sum()
+  claim @full - @level == Block.all.sum(block => @sprinkled.get(block) else 0)
 
-pub fn Pond.drawdown(self) -> Int { @full - @level }
+pub fn Pond.drawdown(self) -> Int {
+  // The ledger's total agrees with both the gauge and the ledger's own lines.
+  claim result + @level == @full
+  claim result == Block.all.sum(block => @sprinkled_on(block))
+
+  @full - @level
+}
 
 pub fn Pond.sprinkled_on(self, block: Block) -> Int { @sprinkled.get(block) else 0 }
 
@@ -29,6 +36,12 @@ fn Pond.sprinkle(edit self, block: Block, asked: Size) {
   if given == 0 { return }
   @level -= given
   @sprinkled.get_or_insert(block, 0) += given
+  proof sum_differs_at(
+    Block.all,
+    Int(block),
+    other => @sprinkled.get(other) else 0,
+    other => (old @sprinkled).get(other) else 0,
+  )
 }
 
 // The water that all the open sprinklers ask for during one minute.
@@ -42,31 +55,64 @@ fn Pond.run_minute(edit self, switches: [Switch], minute: Minute) {
     @level == 0 or @sprinkled_on(block) == old @sprinkled_on(block) + flow(switches, block, minute)
   }
 
+  claim every block: Block {
+    0
+      <= @sprinkled_on(block) - old @sprinkled_on(block)
+      <= min(old @level, flow(switches, block, minute))
+  }
+
   for block in Block.all { @sprinkle(block, flow(switches, block, minute)) }
 }
 
 // `levels` has the pond's level at each minute, and ends with the present one.
 pub data Water { pond: Pond, levels: List<Int> }
 
-// The level is down by all that was asked for before `now`, or else the pond is empty. Until it is,
-// each block has had just what its own sprinklers asked for.
+// The level is down by all that was asked for before `now`, or else the pond is empty.
+spec fn level_at(full: Int, switches: [Switch], now: Int) -> Int {
+  max(0, full - range_list(0, now).sum(minute => demand(switches, minute)))
+}
+
+// Until the pond is empty, each block has had just what its own sprinklers asked for.
 spec fn matches_sprinklers(pond: Pond, switches: [Switch], now: Int) -> Bool {
-  pond.level == max(0, pond.full - range_list(0, now).sum(minute => demand(switches, minute)))
-    and every block: Block {
-      pond.level == 0
-        or pond.sprinkled_on(block)
-          == range_list(0, now).sum(minute => flow(switches, block, minute))
-    }
+  pond.level == level_at(pond.full, switches, now) and every block: Block {
+    pond.level == 0
+      or pond.sprinkled_on(block) == range_list(0, now).sum(minute => flow(switches, block, minute))
+  }
+}
+
+// What a block asks for during `minute`, if the pond still has water at `checked_at`.
+spec fn flow_if_wet(
+  full: Int,
+  switches: [Switch],
+  block: Block,
+  minute: Int,
+  checked_at: Int,
+) -> Int {
+  if level_at(full, switches, checked_at) > 0 { flow(switches, block, minute) } else { 0 }
+}
+
+// A block may go short only from the minute in which the pond runs dry, and gets nothing after it.
+spec fn is_shared_as_asked(pond: Pond, switches: [Switch], now: Int) -> Bool {
+  every block: Block {
+    range_list(0, now).sum(minute => flow_if_wet(pond.full, switches, block, minute, minute + 1))
+      <= pond.sprinkled_on(block)
+      <= range_list(0, now).sum(minute => flow_if_wet(pond.full, switches, block, minute, minute))
+  }
 }
 
 pub fn water_at(full: Size, switches: [Switch], now: Minute) -> Water {
   claim result.pond.full == full and matches_sprinklers(result.pond, switches, now)
   claim result.levels.size == now + 1 and result.levels[now] == result.pond.level
+  claim every minute, level in result.levels { level == level_at(full, switches, minute) }
+  claim is_shared_as_asked(result.pond, switches, now)
 
   var pond = Pond { full, level: full }, levels: List<Int> = [full]
   for minute in 0..now {
     // The prover can find this by itself, but only by a long search.
     invariant pond.full == full and matches_sprinklers(pond, switches, minute)
+    invariant is_shared_as_asked(pond, switches, minute)
+    invariant levels.size == minute + 1
+    invariant every earlier, level in levels { level == level_at(full, switches, earlier) }
 
     pond.run_minute(switches, minute)
     levels.push(pond.level)
@@ -75,7 +121,12 @@ pub fn water_at(full: Size, switches: [Switch], now: Minute) -> Water {
   Water { pond, levels }
 }
 
-pub fn Water.ran_dry_at(self) -> Int? { @levels.find(0) }
+pub fn Water.ran_dry_at(self) -> Int? {
+  claim (result is none) == not @levels.has(0)
+  claim if result is some(minute) { @levels.get(minute) == 0 and not @levels[..minute].has(0) }
+
+  @levels.find(0)
+}
 
 // How fast the pond is falling in the present minute.
 pub fn Water.outflow(self, switches: [Switch]) -> Int {
