@@ -18,9 +18,11 @@ pub fn replay(log: Logbook, now: Minute) -> Snapshot {
   claim result.now == now and result.past == log.until(now)
   claim result.water == pond.water_at(full_pond, result.past.switches, now)
   claim result.tracks.map(track => track.block) == Block.all
+  claim every block: Block { result.track(block).block == block }
   claim every track in result.tracks { track.now() == now }
   claim every track in result.tracks { is_unknown_just_when_silent(track, result.past) }
   claim every track in result.tracks { is_judged_by_latest_reading(track, result.past) }
+  claim every track in result.tracks { follows_switches(track, result.past, result.water) }
 
   snapshot_of(log.until(now), now)
 }
@@ -35,6 +37,26 @@ spec fn is_judged_by_latest_reading(track: Track, past: Logbook) -> Bool {
   every minute, sample in track.samples {
     sample.reading == past.readings.last_where(r => covers(r, track.block, minute))
       and sample.condition == track.block.stage.judge(sample.reading?.buds)
+  }
+}
+
+spec fn follows_switches(track: Track, past: Logbook, water: Water) -> Bool {
+  every minute, sample in track.samples {
+    sample.activity
+      == equipment.activity(past.switches, track.block, minute, water.levels[minute] > 0)
+  }
+}
+
+// A row never says "Water on" over an empty pond, or "No water" over one that has some. If it
+// says anything else, its block asks for none.
+pub proof fn rows_agree_with_pond(log: Logbook, now: Minute, block: Block, minute: Minute) {
+  require minute <= now and block.equipment == :sprinklers
+  claim if replay(log, now) returns snapshot {
+    match snapshot.track(block).samples[minute].activity {
+      :running => snapshot.water.levels[minute] > 0
+      :dry => snapshot.water.levels[minute] == 0
+      else => equipment.flow(snapshot.past.switches, block, minute) == 0
+    }
   }
 }
 

@@ -27,6 +27,19 @@ test "equipment gets credit only while it runs and the sensor is heard" {
   expect (walnut.running_minutes(), walnut.held_minutes()) == (13, 3)
 }
 
+test "sprinklers are dry from the very minute that the pond is, and fans run on" {
+  // At 10 m³ a minute, the pond's 950 last for 95 minutes.
+  switches = [
+    Switch { at: 0, block: :willow, change: :start(100) },
+    Switch { at: 0, block: :walnut, change: :start(0) },
+  ]
+  snapshot = replay(Logbook(switches: switches), 96)
+  expect snapshot.water.levels[94..] == [100, 0, 0]
+  expect snapshot.track(:willow).samples[94..].map(sample => sample.activity)
+    == [:running, :dry, :dry]
+  expect snapshot.track(:walnut).running_minutes() == 96
+}
+
 test "with an empty logbook, the whole night is unknown" {
   expect replay(Logbook(), 600).tracks.all(each_track => each_track.minutes(:unknown) == 600)
 }
