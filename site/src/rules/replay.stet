@@ -33,7 +33,7 @@ spec fn is_unknown_just_when_silent(track: Track, past: Logbook) -> Bool {
   }
 }
 
-spec fn is_judged_by_latest_reading(track: Track, past: Logbook) -> Bool {
+pub spec fn is_judged_by_latest_reading(track: Track, past: Logbook) -> Bool {
   every minute, sample in track.samples {
     sample.reading == past.readings.last_where(r => covers(r, track.block, minute))
       and sample.condition == track.block.stage.judge(sample.reading?.buds)
