@@ -1,5 +1,9 @@
 // Which blocks to scout, and in what order.
+import ./clock { Minute }
 import ./estate { Block }
+import ./logbook { Logbook, Reading }
+import ./replay { is_judged_by_latest_reading, replay }
+import ./totals
 import ./track { Track }
 
 // `dose` is the cold that was measured below the limit, in tenths of a degree-minute.
@@ -9,7 +13,11 @@ pub data Stop { key block: Block, dose: Int, silent_minutes: Int }
 // minute weighs as much as one spent half a degree below the limit.
 const silent_minute_weight = 5
 
-pub fn Stop.urgency(self) -> Int { @dose + silent_minute_weight * @silent_minutes }
+pub fn Stop.urgency(self) -> Int {
+  claim result == @dose + 5 * @silent_minutes
+
+  @dose + silent_minute_weight * @silent_minutes
+}
 
 fn stop_for(track: Track) -> Stop {
   Stop { block: track.block, dose: track.dose(), silent_minutes: track.minutes(:unknown) }
@@ -19,10 +27,20 @@ spec fn was_ever_in_doubt(track: Track) -> Bool {
   any sample in track.samples { sample.condition is not :safe | :near }
 }
 
+spec fn describes(stop: Stop, track: Track) -> Bool {
+  stop.block == track.block
+    and stop.dose == track.dose()
+    and stop.silent_minutes == track.minutes(:unknown)
+}
+
 pub fn plan(tracks: [Track]) -> List<Stop> {
   // A block is left off only if it was known to be above its limit in every minute.
   claim every track in tracks {
     if was_ever_in_doubt(track) { result.has(stop_for(track)) }
+  }
+
+  claim every stop in result {
+    any track in tracks { was_ever_in_doubt(track) and describes(stop, track) }
   }
 
   claim result.size == tracks.count(was_ever_in_doubt)
@@ -36,6 +54,55 @@ pub fn plan(tracks: [Track]) -> List<Stop> {
     }
   }
 
+  // Ties keep the estate's order.
+  claim if tracks.map(track => track.block) == Block.all { are_ties_in_estate_order(result) }
+
   in_doubt = tracks.filter(track => track.has_been(:danger) or track.has_been(:unknown))
   in_doubt.map(stop_for).sorted_by(stop => -stop.urgency())
+}
+
+spec fn are_ties_in_estate_order(stops: [Stop]) -> Bool {
+  every later in 0..stops.size {
+    every earlier in 0..later {
+      stops[earlier].urgency() != stops[later].urgency()
+        or Int(stops[earlier].block) < Int(stops[later].block)
+    }
+  }
+}
+
+spec fn was_known_above_limit(readings: [Reading], block: Block, now: Int) -> Bool {
+  every minute in 0..=now {
+    totals.margin_at(readings, block, minute) is some(margin) and margin > 0
+  }
+}
+
+// The whole way from the logbook to the route: which blocks are on it, and with what figures.
+pub proof fn follows_readings(log: Logbook, now: Minute, block: Block) {
+  require replay(log, now) returns _ and plan(replay(log, now).tracks) returns _
+
+  spec stops = plan(replay(log, now).tracks)
+  spec readings = replay(log, now).past.readings
+
+  claim stops.any(stop => stop.block == block) == not was_known_above_limit(readings, block, now)
+  claim every stop in stops {
+    if stop.block == block {
+      stop.dose == totals.cold(readings, block, now)
+        and stop.silent_minutes == totals.silent_minutes(readings, block, now)
+    }
+  }
+
+  totals.rows_follow_readings(log, now, block)
+  doubt_follows_readings(replay(log, now).track(block), replay(log, now).past)
+  is_listed_if_in_doubt(replay(log, now).tracks, block)
+}
+
+proof fn doubt_follows_readings(track: Track, past: Logbook) {
+  require is_judged_by_latest_reading(track, past)
+  claim was_ever_in_doubt(track)
+    == not was_known_above_limit(past.readings, track.block, track.now())
+}
+
+proof fn is_listed_if_in_doubt(tracks: [Track], block: Block) {
+  require tracks.map(track => track.block) == Block.all and plan(tracks) returns _
+  claim plan(tracks).any(stop => stop.block == block) == was_ever_in_doubt(tracks[Int(block)])
 }
