@@ -13,6 +13,7 @@ pub type Pond {
   // The pond has dropped by exactly what the blocks have been given.
   claim @full - @level == @sprinkled.values().sum()
   claim @full - @level == Block.all.sum(block => @sprinkled.get(block) else 0)
+  claim every _, given in @sprinkled { 0 <= given <= @full - @level }
 
 pub fn Pond.drawdown(self) -> Int {
   // The ledger's total agrees with both the gauge and the ledger's own lines.
@@ -101,6 +102,7 @@ spec fn is_shared_as_asked(pond: Pond, switches: [Switch], now: Int) -> Bool {
 }
 
 pub fn water_at(full: Size, switches: [Switch], now: Minute) -> Water {
+  claim never panics
   claim result.pond.full == full and matches_sprinklers(result.pond, switches, now)
   claim result.levels.size == now + 1 and result.levels[now] == result.pond.level
   claim every minute, level in result.levels { level == level_at(full, switches, minute) }

@@ -15,6 +15,8 @@ pub data Snapshot { now: Minute, past: Logbook, water: Water, tracks: List<Track
 pub fn Snapshot.track(self, block: Block) -> read Track { @tracks[Int(block)] }
 
 pub fn replay(log: Logbook, now: Minute) -> Snapshot {
+  claim never panics
+  claim terminates
   claim result.now == now and result.past == log.until(now)
   claim result.water == pond.water_at(full_pond, result.past.switches, now)
   claim result.tracks.map(track => track.block) == Block.all
@@ -75,6 +77,8 @@ fn snapshot_of(take past: Logbook, now: Minute) -> Snapshot {
 }
 
 fn track_of(past: Logbook, pond_levels: [Int], block: Block, now: Minute) -> Track {
+  require pond_levels.size == now + 1
+
   readings = sensors.by_minute(past.readings, block, now)
   samples = List.filled_by(now + 1, minute => Sample {
     reading: readings[minute],

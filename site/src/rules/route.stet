@@ -78,7 +78,7 @@ spec fn was_known_above_limit(readings: [Reading], block: Block, now: Int) -> Bo
 
 // The whole way from the logbook to the route: which blocks are on it, and with what figures.
 pub proof fn follows_readings(log: Logbook, now: Minute, block: Block) {
-  require replay(log, now) returns _ and plan(replay(log, now).tracks) returns _
+  require plan(replay(log, now).tracks) returns _
 
   spec stops = plan(replay(log, now).tracks)
   spec readings = replay(log, now).past.readings

@@ -34,8 +34,6 @@ pub spec fn cold(readings: [Reading], block: Block, now: Int) -> Int {
 
 // A row's totals are those of its block's readings, over the minutes that have passed.
 pub proof fn rows_follow_readings(log: Logbook, now: Minute, block: Block) {
-  require replay(log, now) returns _
-
   spec track = replay(log, now).track(block)
   spec readings = replay(log, now).past.readings
   claim track.minutes(:unknown) == silent_minutes(readings, block, now)
