@@ -21,7 +21,7 @@ pub fn replay(log: Logbook, now: Minute) -> Snapshot {
   claim result.water == pond.water_at(full_pond, result.past.switches, now)
   claim result.tracks.map(track => track.block) == Block.all
   claim every block: Block { result.track(block).block == block }
-  claim every track in result.tracks { track.now() == now }
+  claim every track in result.tracks { track.now() == now and track.samples.size == now + 1 }
   claim every track in result.tracks { is_unknown_just_when_silent(track, result.past) }
   claim every track in result.tracks { is_judged_by_latest_reading(track, result.past) }
   claim every track in result.tracks { follows_switches(track, result.past, result.water) }

@@ -8,7 +8,13 @@ pub data Spell { block: Block, condition: Condition, from: Int, until: Int }
 
 pub fn Spell.is_ongoing(self, now: Int) -> Bool { @until > now }
 
-pub fn Spell.minutes(self, now: Int) -> Int { min(@until, now) - @from }
+pub fn Spell.minutes(self, now: Int) -> Int {
+  // A spell is measured to its end, or to the clock while it's going on.
+  claim @from + result == if @is_ongoing(now) { now } else { @until }
+  claim @from + result <= now
+
+  min(@until, now) - @from
+}
 
 // Cold spells and silent ones are the spells that someone has to look into.
 pub fn Spell.is_trouble(self) -> Bool { @condition is :danger | :unknown }
@@ -18,6 +24,9 @@ pub fn of(track: Track) -> List<Spell> {
   // be.
   claim result.first()?.from == 0 and result.last()?.until == track.samples.size
   claim are_joined(result)
+  claim every minute in 0..track.samples.size {
+    result.any(spell => spell.from <= minute < spell.until)
+  }
 
   // Every minute of a spell really was in that condition.
   claim every spell in result { is_true_of(track, spell) }
@@ -39,7 +48,18 @@ pub fn of(track: Track) -> List<Spell> {
   found
 }
 
-pub fn troubles(track: Track) -> List<Spell> { of(track).filter(spell => spell.is_trouble()) }
+pub fn troubles(track: Track) -> List<Spell> {
+  // Each minute of danger or silence is in a spell that can be picked, and no other minute is.
+  claim every spell in result {
+    is_true_of(track, spell) and spell.condition is not :safe | :near
+  }
+
+  claim every minute, sample in track.samples {
+    sample.condition is :safe | :near or result.any(spell => spell.from <= minute < spell.until)
+  }
+
+  of(track).filter(spell => spell.is_trouble())
+}
 
 spec fn are_joined(spells: [Spell]) -> Bool {
   every i in 1..spells.size {

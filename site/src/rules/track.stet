@@ -11,7 +11,11 @@ pub data Track { key block: Block, samples: List<Sample> } where samples.size > 
 
 pub fn Track.now(self) -> Int { @samples.size - 1 }
 
-pub fn Track.current(self) -> Sample { @samples[@now()] }
+pub fn Track.current(self) -> Sample {
+  claim @samples.last() == result
+
+  @samples[@now()]
+}
 
 // The present minute has only just begun, so it adds no time to any total.
 pub fn Track.elapsed(self) -> [Sample] { @samples[..@now()] }
@@ -35,6 +39,11 @@ pub fn Track.has_been(self, condition: Condition) -> Bool {
 
 // The first of the coldest readings among the buds.
 pub fn coldest(samples: [Sample]) -> Reading? {
+  claim if result is some(low) { samples.any(sample => sample.reading == low) }
+  claim every sample in samples {
+    if sample.reading is some(other) { result is some(low) and low.buds <= other.buds }
+  }
+
   samples.filter_map(sample => sample.reading).min_by(reading => reading.buds)
 }
 
