@@ -11,6 +11,9 @@ pub type Kind = radio | equipment | alarm | sensor
 pub data Event { at: Int, kind: Kind, block: Block?, source: Text, words: Text }
 
 pub fn so_far(snapshot: Snapshot) -> List<Event> {
+  claim every event in result { event.at <= snapshot.now }
+  claim result.is_sorted_by(event => event.at)
+
   var events = snapshot.past.switches.map(switch_event)
   if snapshot.water.ran_dry_at() is some(at) {
     events.push(Event { at, kind: :alarm, block: none, source: "Pond", words: "ran dry." })
@@ -68,6 +71,8 @@ const lead_up_minutes = 30
 // The block's events during a spell and just before it. They go back as far as the switch that left
 // its equipment as the spell found it.
 pub fn behind(snapshot: Snapshot, spell: Spell) -> List<Event> {
+  claim every event in result { event.at <= min(snapshot.now, spell.until) }
+
   block = spell.block
   in_force =
     snapshot.past.switches.last_where(switch => switch.block == block and switch.at <= spell.from)

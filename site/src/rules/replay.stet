@@ -9,8 +9,22 @@ import ./pond { Water }
 import ./sensors { covers }
 import ./track { Sample, Track }
 
-// `past` has just the events up to `now`.
-pub data Snapshot { now: Minute, past: Logbook, water: Water, tracks: List<Track> }
+pub type Snapshot {
+  pub readonly now: Minute,
+  pub readonly past: Logbook,
+  pub readonly water: Water,
+  pub readonly tracks: List<Track>,
+}
+  // No snapshot holds anything from after its own moment.
+  claim ends_by(@past, @now)
+  claim @water.levels.size == @now + 1
+  claim every track in @tracks { track.samples.size == @now + 1 }
+
+spec fn ends_by(log: Logbook, now: Minute) -> Bool {
+  log.readings.all(reading => reading.at <= now)
+    and log.switches.all(switch => switch.at <= now)
+    and log.notes.all(note => note.at <= now)
+}
 
 pub fn Snapshot.track(self, block: Block) -> read Track { @tracks[Int(block)] }
 
@@ -21,7 +35,7 @@ pub fn replay(log: Logbook, now: Minute) -> Snapshot {
   claim result.water == pond.water_at(full_pond, result.past.switches, now)
   claim result.tracks.map(track => track.block) == Block.all
   claim every block: Block { result.track(block).block == block }
-  claim every track in result.tracks { track.now() == now and track.samples.size == now + 1 }
+  claim every track in result.tracks { track.now() == now }
   claim every track in result.tracks { is_unknown_just_when_silent(track, result.past) }
   claim every track in result.tracks { is_judged_by_latest_reading(track, result.past) }
   claim every track in result.tracks { follows_switches(track, result.past, result.water) }
@@ -71,6 +85,8 @@ pub proof fn ignores_the_future(one: Logbook, other: Logbook, now: Minute) {
 }
 
 fn snapshot_of(take past: Logbook, now: Minute) -> Snapshot {
+  proved require ends_by(past, now)
+
   water = pond.water_at(full_pond, past.switches, now)
   tracks = Block.all.map(block => track_of(past, water.levels, block, now))
   Snapshot { now, past, water, tracks }
