@@ -1,9 +1,10 @@
 // The night's mishaps: what the crew did, what broke, and what was said on the radio.
+// They're internal to story/, so that a view can't read ahead in them.
 import ../rules/clock { Minute, at }
 import ../rules/estate { Block }
 import ../rules/logbook { Change, Note, Switch }
 
-pub const switches: List<Switch> = [
+internal const switches: List<Switch> = [
   switch(at(23, 50), :millrace, :start(11)),
   switch(at(0, 20), :heron_flat, :start(12)),
   switch(at(0, 25), :willow, :start(13), "wrong valve"),
@@ -25,7 +26,7 @@ pub const switches: List<Switch> = [
   switch(at(6, 56), :school, :stop),
 ]
 
-pub const notes: List<Note> = [
+internal const notes: List<Note> = [
   note(at(21, 0), none, "Inés", "Clear sky, no wind, dry air. It's coming. Everyone on channel 2."),
   note(at(22, 15), none, "Tom", "You can feel it sliding down the gully already."),
   note(at(22, 50), :orchard, "Priya", "Changed the battery in the Orchard sensor. It's back."),
@@ -61,9 +62,9 @@ pub const notes: List<Note> = [
 ]
 
 // A sensor sends nothing from `from`, and reports again at `until`.
-pub data Outage { block: Block, from: Minute, until: Minute }
+internal data Outage { block: Block, from: Minute, until: Minute }
 
-pub const outages: List<Outage> = [
+internal const outages: List<Outage> = [
   Outage { block: :orchard, from: at(22, 30), until: at(22, 50) },
   Outage { block: :fox_gully, from: at(3, 10), until: at(6, 45) },
 ]

@@ -62,7 +62,7 @@ fn settles_at(block: Block, activity: Activity, open: F64, warmth_aloft: F64) ->
 fn tenths(degrees: F64) -> Int { (degrees * 10.0).round().to_int_clamped() }
 
 // `track` says what the block's equipment did all night.
-pub fn readings(track: Track, outages: [Outage]) -> List<Reading> {
+internal fn readings(track: Track, outages: [Outage]) -> List<Reading> {
   block = track.block
   height = land.height(land.center(block))
   var dice = random.new(Int(block)), drift = 0.0, lift = 0.0, sent = List<Reading>()
