@@ -3,9 +3,9 @@ import test_tabs { BrowserTab, css, open_tab }
 import ./rules/clock
 import ./rules/estate { Block }
 
-pub fn scrub(tab: BrowserTab, hour: Int, minute: Int) {
-  tab.type("Time of night", "{clock.at(hour, minute)}")
-}
+pub fn scrub_to(tab: BrowserTab, now: Int) { tab.type("Time of night", "{now}") }
+
+pub fn scrub(tab: BrowserTab, hour: Int, minute: Int) { scrub_to(tab, clock.at(hour, minute)) }
 
 pub fn open_at(hour: Int, minute: Int) -> BrowserTab {
   tab = open_tab("/")
