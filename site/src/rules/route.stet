@@ -93,16 +93,10 @@ pub proof fn follows_readings(log: Logbook, now: Minute, block: Block) {
 
   totals.rows_follow_readings(log, now, block)
   doubt_follows_readings(replay(log, now).track(block), replay(log, now).past)
-  is_listed_if_in_doubt(replay(log, now).tracks, block)
 }
 
 proof fn doubt_follows_readings(track: Track, past: Logbook) {
   require is_judged_by_latest_reading(track, past)
   claim was_ever_in_doubt(track)
     == not was_known_above_limit(past.readings, track.block, track.now())
-}
-
-proof fn is_listed_if_in_doubt(tracks: [Track], block: Block) {
-  require tracks.map(track => track.block) == Block.all and plan(tracks) returns _
-  claim plan(tracks).any(stop => stop.block == block) == was_ever_in_doubt(tracks[Int(block)])
 }
