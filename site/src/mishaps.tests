@@ -25,7 +25,9 @@ pub const all: List<Mishap> = [
 
 pub fn Mishap.is_silence(self) -> Bool { @cause == "Silent sensor" }
 
-pub fn Mishap.kind(self) -> Str { if @is_silence() { "silent spell" } else { "cold spell" } }
+pub fn Mishap.kind(self) -> Str {
+  if @is_silence() { "silent spell" } else { "cold spell" }
+}
 
 // The label of its stretch in the block's row.
 pub fn Mishap.button(self) -> Text { "{@block.title} {@kind()} from {time_text(@from)}" }
@@ -40,6 +42,7 @@ pub fn turns() -> List<Int> { all.flat_map(each_mishap => each_mishap.turns()) }
 // Drawing all 601 minutes takes over a minute. So a test takes those at which something changes,
 // those on either side, and others at a step that falls out of time with the sensors' reports.
 pub fn minutes_around(changes: [Int], step: Int = 13) -> List<Int> {
-  List.filled_by(night_minutes + 1, now => now)
+  List
+    .filled_by(night_minutes + 1, now => now)
     .filter(now => now % step == 0 or changes.any(change => (now - change).abs() <= 1))
 }
