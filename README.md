@@ -32,6 +32,10 @@ The brief left these open, so they were decided here:
 - Totals count whole minutes that have passed, so a spell that has just begun shows 0 min.
 - The route is ranked by urgency, and not by walking distance. That's degrees below the limit times
   minutes, with a silent minute weighed as half a degree. Ties keep the estate's order.
+- In the minute that the pond runs dry, what's left goes to the blocks in the estate's order. Every
+  open valve counts as running for that minute, even if it gets nothing, as Heron Flat's does at
+  05:39.
+- If a block has two readings or two switches in one minute, the one that was filed last holds.
 - "Saved" is the time that running equipment kept the buds above their limit, while a probe in the
   open air beside them was at or below it.
 - An inversion under 1.5° is too weak for a fan. Water is called wasted if the open air was known to
@@ -41,27 +45,59 @@ The brief left these open, so they were decided here:
 
 ## What's proved
 
-These hold for any logbook and any moment, whenever the code returns an answer.
+These hold for any logbook and any moment. Making a moment's snapshot is proved to finish without a
+panic. What's worked out from the snapshot is proved whenever the code returns an answer.
 
-- Two nights that are the same up to a moment give the same snapshot of it, whatever follows.
-- A block's minute is unknown exactly when its sensor hadn't reported in the last five. Any other
-  minute is judged by the latest reading, against that block's own limit.
-- A block's minutes in the four conditions add up to the time that has passed, and its spells cover
-  its night with no gap or overlap, each true of all its minutes.
-- Neither colder air nor a later growth stage takes a bud out of danger.
-- The pond's drawdown equals the water given to the blocks, and its level is never negative. Until
-  it's dry, each block has had just the flow that its sprinklers asked for. Reading that flow from
-  the starts, stops and faults is only tested.
-- The route has exactly the blocks that have been in danger or silent, most urgent first. No block
-  waits behind one that had less cold and no more silence. Adding up the cold is only tested.
+- **The clock.** Two nights that are the same up to a moment give the same snapshot of it, whatever
+  follows. It has every event up to then, and nothing later. The log is in order of time, and neither
+  it nor the events behind a spell go past the clock. That they leave nothing out is only tested.
+- **Silence and danger.** A block's minute is unknown exactly when its sensor hadn't reported in the
+  last five. Any other minute is judged by the newest reading, against that block's own limit.
+  Neither colder air nor a later growth stage takes a bud out of danger.
+- **Totals.** A block's minutes in each condition, its cold and its time saved are just what its
+  readings and equipment give, and so is the count of blocks in each condition. Its minutes add up to
+  the time that has passed, and no minute of danger or silence counts as saved.
+- **Spells.** A block's spells cover its night with no gap or overlap, each true of all its minutes.
+  Its list of cold and silent spells covers exactly its minutes of danger and silence.
+- **Equipment.** In each minute, a fan or sprinkler does what its latest start, stop or fault said.
+  Sprinklers ask for just the flow that they were started with. They're never running in a minute
+  that begins with an empty pond, or dry in one that doesn't.
+- **The pond.** At each minute it's down by all that the sprinklers have asked for, or else it's
+  empty. The drawdown is both the fall in its level and the sum of the blocks' water. Until it's dry,
+  each block has had just what it asked for. After that, each has had all that it asked for before
+  the pond's last minute, and no more than it asked for by that minute's end.
+- **The route.** It has exactly the blocks that have been in danger or silent, each with the cold and
+  the silence that its own readings and limit give. It's ranked as described above, ties included. No
+  block waits behind one that had less cold and no more silence.
+
+### Where the proofs stop
+
+- They end at the snapshot and the rules' figures. That the player replays the minute on its clock,
+  and that a view puts the right figure in the right place, are only tested.
+- They take the estate as given: each block's stage and equipment, each stage's limit, and the size
+  of the pond.
+- Which of two events in one minute holds, and who gets the last of the water, are only tested.
+
+The compiler also checks that only the player can reach the whole night, so a view can't read ahead
+in the story. The player's **Next event** button does look ahead, for the time to jump to. No rule
+rests on a check at run time, though the views' indexes and arithmetic keep their usual guards.
 
 ## What's only tested
 
-Everything that's drawn or worded is only tested, and so are the causes of a spell, the events
-behind it, the time saved, the pond's forecast, the lessons, the map and the controls. One page test
-reaches a moment by playing, by jumping and by winding back, and compares what's shown. The tests'
-temperatures come from the invented readings, and the weather model isn't checked against real
-frost.
+Everything that's drawn or worded is only tested, and so are the causes of a spell, the choice of
+events behind it, the pond's forecast, the lessons, the map and the controls. Each panel has its own
+tests, and three files in site/src go through the whole invented night on the page:
+
+| | |
+|-|-|
+| figures.tests | The rows, the blocks' colors, the route and the pond agree with a plain model. |
+| hindsight.tests | The log, the lessons, the timeline, and each spell's explanation and chart have all that has happened by the clock, and nothing later. |
+| journeys.tests | A moment that's played, wound back, stepped or skipped to looks as it does in a new tab, with a spell picked, the rows sorted, and the log or the lessons open. This compares words, drawings and colors, but not the lengths of bars. |
+
+They don't draw all 601 minutes. The first two take the minutes around each change, and others spread
+over the night, and the third compares about 60 moments. They share a handwritten list of the night's
+spells in mishaps.tests, which has to change if the story does. The tests' temperatures come from the
+invented readings, and the weather model isn't checked against real frost.
 
 ## The code
 
@@ -69,7 +105,7 @@ It's all in site/src.
 
 | | |
 |-|-|
-| rules/ | The rules and their claims, with no vars or views. Start at replay.stet. |
+| rules/ | The rules and their claims, with no vars or views. Start at replay.stet. totals.stet has only claims. |
 | story/ | The land, the weather and the script, which invent the night when the page is built. |
 | map/ | Contour tracing, and the estimate of the air between the sensors. |
 | player.stet, selection.stet | The clock, and what's selected. Views see only the present snapshot. |
