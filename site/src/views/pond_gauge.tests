@@ -1,5 +1,5 @@
 import test_tabs { css }
-import ../driver { open_at, row_text, scrub }
+import ../driver { open_at, row_text, scrub, select }
 
 with test_tabs
 
@@ -26,4 +26,17 @@ test "once the pond is dry, the sprinklers get no more" {
   expect tab.is_visible("Ran dry at 05:40") and tab.texts(css(".pond .level")) == ["0.0 m³"]
   expect tab.texts(css(".ledger dd")) == ["346.2", "382.8", "221.0", "950.0"]
   expect row_text(tab, :heron_flat).contains("No water")
+}
+
+test "sprinklers that get none of the pond's last water aren't shown or credited as running" {
+  // At 05:39 there's 0.8 m³ left, and Millrace takes it all.
+  tab = open_at(5, 39)
+  expect row_text(tab, :millrace).contains("Water on")
+  expect row_text(tab, :heron_flat).contains("No water")
+
+  // At 1.2 m³ a minute, 382.8 m³ is 5 h 19 of water.
+  scrub(tab, 7, 0)
+  select(tab, :heron_flat)
+  expect tab.texts(css(".achievement"))
+    == ["Sprinklers ran 5 h 19 on 382.8 m³, and saved the buds 3 h 19 of danger."]
 }
