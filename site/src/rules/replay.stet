@@ -1,7 +1,7 @@
 // The state of the estate at one moment. It's worked out afresh from the logbook each time, so
 // nothing can be left over from the moment that was shown before.
 import ./buds { Condition }
-import ./clock { Minute }
+import ./clock { Minute, night_minutes }
 import ./equipment
 import ./estate { Block, full_pond }
 import ./logbook { Logbook }
@@ -74,6 +74,16 @@ pub proof fn rows_agree_with_pond(log: Logbook, now: Minute, block: Block, minut
       else => equipment.flow(snapshot.past.switches, block, minute) == 0
     }
   }
+}
+
+// Sprinklers are shown as running in exactly the minutes that add to their line in the ledger.
+pub proof fn rows_agree_with_ledger(log: Logbook, now: Minute, block: Block, minute: Minute) {
+  require minute <= now and minute < night_minutes and block.equipment == :sprinklers
+
+  spec switches = replay(log, now).past.switches
+  spec before = pond.water_at(full_pond, switches, minute).pond.sprinkled_on(block)
+  spec after = pond.water_at(full_pond, switches, minute + 1).pond.sprinkled_on(block)
+  claim (replay(log, now).track(block).samples[minute].activity == :running) == (after > before)
 }
 
 // Two nights that are the same up to a moment give the same snapshot of it, whatever follows.
