@@ -32,9 +32,9 @@ The brief left these open, so they were decided here:
 - Totals count whole minutes that have passed, so a spell that has just begun shows 0 min.
 - The route is ranked by urgency, and not by walking distance. That's degrees below the limit times
   minutes, with a silent minute weighed as half a degree. Ties keep the estate's order.
-- In the minute that the pond runs dry, what's left goes to the blocks in the estate's order. Every
-  open valve counts as running for that minute, even if it gets nothing, as Heron Flat's does at
-  05:39.
+- In the minute that the pond runs dry, what's left goes to the blocks in the estate's order. A
+  block that gets some counts as running for that minute, and one that gets none has "No water".
+- Sprinklers that are started with no flow count as having failed.
 - If a block has two readings or two switches in one minute, the one that was filed last holds.
 - "Saved" is the time that running equipment kept the buds above their limit, while a probe in the
   open air beside them was at or below it.
@@ -60,12 +60,12 @@ panic. What's worked out from the snapshot is proved whenever the code returns a
 - **Spells.** A block's spells cover its night with no gap or overlap, each true of all its minutes.
   Its list of cold and silent spells covers exactly its minutes of danger and silence.
 - **Equipment.** In each minute, a fan or sprinkler does what its latest start, stop or fault said.
-  Sprinklers ask for just the flow that they were started with. They're never running in a minute
-  that begins with an empty pond, or dry in one that doesn't.
+  Sprinklers ask for just the flow that they were started with. They're running in exactly the
+  minutes that add to their line in the pond's ledger, and never dry while it has enough for all.
 - **The pond.** At each minute it's down by all that the sprinklers have asked for, or else it's
   empty. The drawdown is both the fall in its level and the sum of the blocks' water. Until it's dry,
-  each block has had just what it asked for. After that, each has had all that it asked for before
-  the pond's last minute, and no more than it asked for by that minute's end.
+  each block has had just what it asked for. The last of the water goes to the blocks in the
+  estate's order, and none gets more than it asked for.
 - **The route.** It has exactly the blocks that have been in danger or silent, each with the cold and
   the silence that its own readings and limit give. It's ranked as described above, ties included. No
   block waits behind one that had less cold and no more silence.
@@ -76,7 +76,7 @@ panic. What's worked out from the snapshot is proved whenever the code returns a
   and that a view puts the right figure in the right place, are only tested.
 - They take the estate as given: each block's stage and equipment, each stage's limit, and the size
   of the pond.
-- Which of two events in one minute holds, and who gets the last of the water, are only tested.
+- Which of two events in one minute holds is only tested.
 
 The compiler also checks that only the player can reach the whole night, so a view can't read ahead
 in the story. The player's **Next event** button does look ahead, for the time to jump to. No rule

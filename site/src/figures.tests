@@ -107,14 +107,14 @@ fn expect_pond(tab: BrowserTab, now: Int) {
   expect tab.texts(css(".ledger dd")) == (given + [given.sum()]).map(tenths_text)
   expect tab.texts(css(".pond .level")) == [water_text(9500 - given.sum())]
   expect tab.is_visible("Ran dry at 05:40") == is_dry
-  expect row_text(tab, :heron_flat).contains("Water on") == (now >= at(0, 20) and not is_dry)
-  expect row_text(tab, :heron_flat).contains("No water") == is_dry
+  expect row_text(tab, :heron_flat).contains("Water on") == (at(0, 20) <= now < at(5, 39))
+  expect row_text(tab, :heron_flat).contains("No water") == (now >= at(5, 39))
 }
 
 test "all night, the rows, the map, the route and the pond agree with a plain model" {
   set_time_limit(5m)
   tab = open_tab("/")
-  for now in minutes_around(mishaps.turns() + valve_times + [at(5, 40), at(7, 0)]) {
+  for now in minutes_around(mishaps.turns() + valve_times + [at(5, 39), at(5, 40), at(7, 0)]) {
     scrub_to(tab, now)
     expect_rows(tab, now)
     expect_tones(tab, now)

@@ -20,7 +20,7 @@ pub const all: List<Mishap> = [
   mishap(:cottage, "Stopped early", at(5, 50), at(6, 35)),
   mishap(:millrace, "Breakdown", at(2, 40), at(3, 15), mended: at(3, 10)),
   mishap(:millrace, "Pond ran dry", at(5, 45), at(6, 45)),
-  mishap(:heron_flat, "Pond ran dry", at(5, 45), at(6, 45)),
+  mishap(:heron_flat, "Pond ran dry", at(5, 40), at(6, 45)),
 ]
 
 pub fn Mishap.is_silence(self) -> Bool { @cause == "Silent sensor" }

@@ -50,6 +50,7 @@ pub fn activity(switches: [Switch], block: Block, minute: Int, has_water: Bool) 
       none => result == :idle
       some(:stop) => result == :stopped
       some(:fault) => result == :failed
+      some(:start(0)) if block.equipment == :sprinklers => result == :failed
       some(:start(_)) if has_water or block.equipment == :fan => result == :running
       some(:start(_)) => result == :dry
     }
@@ -58,11 +59,13 @@ pub fn activity(switches: [Switch], block: Block, minute: Int, has_water: Bool) 
   activity_after(block.equipment, latest_change(switches, block, minute), has_water)
 }
 
+// Sprinklers that start with no flow water nothing, so they count as having failed.
 table activity_after(equipment: Equipment, change: Change?, has_water: Bool) -> Activity {
   :nothing    | _               | _     => :absent
   _           | none            | _     => :idle
   _           | some(:stop)     | _     => :stopped
   _           | some(:fault)    | _     => :failed
+  :sprinklers | some(:start(0)) | _     => :failed
   :sprinklers | some(:start(_)) | false => :dry
   _           | some(:start(_)) | _     => :running
 }

@@ -23,4 +23,9 @@ test "open sprinklers are dry once the pond is" {
   expect activity(switches, :willow, 9, false) == :dry
 }
 
+test "sprinklers that start with no flow aren't running" {
+  expect activity([Switch { at: 0, block: :willow, change: :start(0) }], :willow, 9, true)
+    == :failed
+}
+
 expect activity([], :ridge, 0, true) == :absent

@@ -1,5 +1,5 @@
 // The pond, and the water that the sprinklers have taken from it.
-import ./clock { Minute }
+import ./clock { Minute, night_minutes }
 import ./equipment { flow }
 import ./estate { Block }
 import ./logbook { Switch }
@@ -46,8 +46,20 @@ fn Pond.sprinkle(edit self, block: Block, asked: Size) {
 }
 
 // The water that all the open sprinklers ask for during one minute.
-spec fn demand(switches: [Switch], minute: Int) -> Int {
+pub spec fn demand(switches: [Switch], minute: Int) -> Int {
   Block.all.sum(block => flow(switches, block, minute))
+}
+
+// The blocks are served in the estate's order, so this much is drawn before a block's turn.
+fn asked_ahead(switches: [Switch], block: Block, minute: Int) -> Int {
+  claim 0 <= result <= demand(switches, minute) - flow(switches, block, minute)
+
+  Block.all[..Int(block)].sum(other => Int(flow(switches, other, minute)))
+}
+
+// What a block gets during a minute that begins with the pond at `level`.
+spec fn share(level: Int, switches: [Switch], block: Block, minute: Int) -> Int {
+  min(flow(switches, block, minute), max(0, level - asked_ahead(switches, block, minute)))
 }
 
 fn Pond.run_minute(edit self, switches: [Switch], minute: Minute) {
@@ -57,12 +69,20 @@ fn Pond.run_minute(edit self, switches: [Switch], minute: Minute) {
   }
 
   claim every block: Block {
-    0
-      <= @sprinkled_on(block) - old @sprinkled_on(block)
-      <= min(old @level, flow(switches, block, minute))
+    @sprinkled_on(block) == old @sprinkled_on(block) + share(old @level, switches, block, minute)
   }
 
-  for block in Block.all { @sprinkle(block, flow(switches, block, minute)) }
+  for turn, block in Block.all {
+    invariant @full == old @full
+    invariant @level
+      == max(0, old @level - Block.all[..turn].sum(other => flow(switches, other, minute)))
+    invariant every other: Block {
+      @sprinkled_on(other) - old @sprinkled_on(other)
+        == if Int(other) < turn { share(old @level, switches, other, minute) } else { 0 }
+    }
+
+    @sprinkle(block, flow(switches, block, minute))
+  }
 }
 
 // `levels` has the pond's level at each minute, and ends with the present one.
@@ -101,18 +121,28 @@ spec fn is_shared_as_asked(pond: Pond, switches: [Switch], now: Int) -> Bool {
   }
 }
 
+// Each block has had its share of every minute, including the one in which the pond ran dry.
+spec fn is_shared_in_order(pond: Pond, switches: [Switch], now: Int) -> Bool {
+  every block: Block {
+    pond.sprinkled_on(block) == range_list(0, now)
+      .sum(minute => share(level_at(pond.full, switches, minute), switches, block, minute))
+  }
+}
+
 pub fn water_at(full: Size, switches: [Switch], now: Minute) -> Water {
   claim never panics
   claim result.pond.full == full and matches_sprinklers(result.pond, switches, now)
   claim result.levels.size == now + 1 and result.levels[now] == result.pond.level
   claim every minute, level in result.levels { level == level_at(full, switches, minute) }
   claim is_shared_as_asked(result.pond, switches, now)
+  claim is_shared_in_order(result.pond, switches, now)
 
   var pond = Pond { full, level: full }, levels: List<Int> = [full]
   for minute in 0..now {
     // The prover can find this by itself, but only by a long search.
     invariant pond.full == full and matches_sprinklers(pond, switches, minute)
     invariant is_shared_as_asked(pond, switches, minute)
+    invariant is_shared_in_order(pond, switches, minute)
     invariant levels.size == minute + 1
     invariant every earlier, level in levels { level == level_at(full, switches, earlier) }
 
@@ -121,6 +151,33 @@ pub fn water_at(full: Size, switches: [Switch], now: Minute) -> Water {
   }
 
   Water { pond, levels }
+}
+
+// Whether any water is left when this block's turn comes, in a minute that has been reached.
+pub fn Water.reaches(self, switches: [Switch], block: Block, minute: Int) -> Bool {
+  @levels[minute] > asked_ahead(switches, block, minute)
+}
+
+// A minute adds to a block's line in the ledger just if it asks for water and is reached.
+pub proof fn ledger_rises_when_reached(
+  full: Size,
+  switches: [Switch],
+  now: Minute,
+  block: Block,
+  minute: Minute,
+) {
+  require minute <= now and minute < night_minutes
+  require water_at(full, switches, now) returns _
+  require water_at(full, switches, minute) returns _
+  require water_at(full, switches, minute + 1) returns _
+
+  spec before = water_at(full, switches, minute).pond.sprinkled_on(block)
+  spec after = water_at(full, switches, minute + 1).pond.sprinkled_on(block)
+  claim (after > before)
+    == (flow(switches, block, minute) > 0
+      and water_at(full, switches, now).reaches(switches, block, minute))
+
+  prove after == before + share(level_at(full, switches, minute), switches, block, minute)
 }
 
 pub fn Water.ran_dry_at(self) -> Int? {

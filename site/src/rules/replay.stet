@@ -58,19 +58,23 @@ pub spec fn is_judged_by_latest_reading(track: Track, past: Logbook) -> Bool {
 
 spec fn follows_switches(track: Track, past: Logbook, water: Water) -> Bool {
   every minute, sample in track.samples {
-    sample.activity
-      == equipment.activity(past.switches, track.block, minute, water.levels[minute] > 0)
+    sample.activity == equipment.activity(
+      past.switches,
+      track.block,
+      minute,
+      water.reaches(past.switches, track.block, minute),
+    )
   }
 }
 
-// A row never says "Water on" over an empty pond, or "No water" over one that has some. If it
-// says anything else, its block asks for none.
+// A row never says "Water on" over an empty pond, or "No water" over one that outlasts the minute.
+// If it says anything else, its block asks for none.
 pub proof fn rows_agree_with_pond(log: Logbook, now: Minute, block: Block, minute: Minute) {
   require minute <= now and block.equipment == :sprinklers
   claim if replay(log, now) returns snapshot {
     match snapshot.track(block).samples[minute].activity {
       :running => snapshot.water.levels[minute] > 0
-      :dry => snapshot.water.levels[minute] == 0
+      :dry => snapshot.water.levels[minute] < pond.demand(snapshot.past.switches, minute)
       else => equipment.flow(snapshot.past.switches, block, minute) == 0
     }
   }
@@ -79,11 +83,15 @@ pub proof fn rows_agree_with_pond(log: Logbook, now: Minute, block: Block, minut
 // Sprinklers are shown as running in exactly the minutes that add to their line in the ledger.
 pub proof fn rows_agree_with_ledger(log: Logbook, now: Minute, block: Block, minute: Minute) {
   require minute <= now and minute < night_minutes and block.equipment == :sprinklers
+  require pond.water_at(full_pond, replay(log, now).past.switches, minute) returns _
+  require pond.water_at(full_pond, replay(log, now).past.switches, minute + 1) returns _
 
   spec switches = replay(log, now).past.switches
   spec before = pond.water_at(full_pond, switches, minute).pond.sprinkled_on(block)
   spec after = pond.water_at(full_pond, switches, minute + 1).pond.sprinkled_on(block)
   claim (replay(log, now).track(block).samples[minute].activity == :running) == (after > before)
+
+  pond.ledger_rises_when_reached(full_pond, switches, now, block, minute)
 }
 
 // Two nights that are the same up to a moment give the same snapshot of it, whatever follows.
@@ -98,18 +106,23 @@ fn snapshot_of(take past: Logbook, now: Minute) -> Snapshot {
   proved require ends_by(past, now)
 
   water = pond.water_at(full_pond, past.switches, now)
-  tracks = Block.all.map(block => track_of(past, water.levels, block, now))
+  tracks = Block.all.map(block => track_of(past, water, block, now))
   Snapshot { now, past, water, tracks }
 }
 
-fn track_of(past: Logbook, pond_levels: [Int], block: Block, now: Minute) -> Track {
-  require pond_levels.size == now + 1
+fn track_of(past: Logbook, water: Water, block: Block, now: Minute) -> Track {
+  require water.levels.size == now + 1
 
   readings = sensors.by_minute(past.readings, block, now)
   samples = List.filled_by(now + 1, minute => Sample {
     reading: readings[minute],
     condition: block.stage.judge(readings[minute]?.buds),
-    activity: equipment.activity(past.switches, block, minute, pond_levels[minute] > 0),
+    activity: equipment.activity(
+      past.switches,
+      block,
+      minute,
+      water.reaches(past.switches, block, minute),
+    ),
   })
 
   Track { block, samples }
