@@ -59,6 +59,13 @@ test "the event buttons step through the log, and stop at the ends of the night"
   expect clock_text(tab) == "21:00"
 }
 
+test "the event buttons stop where a sensor went silent" {
+  tab = open_at(22, 15)
+  tab.click("Next event")
+  expect clock_text(tab) == "22:30"
+  expect tab.texts(css(".notebook .events p"))[0] == "Orchard sensor went silent."
+}
+
 test "the timeline draws only what has happened" {
   // Walnut fell into danger at 02:25, and Millrace at 02:40. Orchard was silent from 22:30 to
   // 22:50.
