@@ -66,6 +66,23 @@ test "the event buttons stop where a sensor went silent" {
   expect tab.texts(css(".notebook .events p"))[0] == "Orchard sensor went silent."
 }
 
+test "the event buttons visit every time in the log, forward and back" {
+  set_time_limit(120s)
+  tab = open_at(7, 0)
+  var times: List<Text> = ["07:00"]
+  for time in tab.texts(css(".notebook .events button")) {
+    if not times.has(time) { times.push(time) }
+  }
+
+  expect times.last() == "21:00"
+  for (button, stops) in [("Previous event", times), ("Next event", times.reversed())] {
+    for time in stops[1..] {
+      tab.click(button)
+      expect clock_text(tab) == time
+    }
+  }
+}
+
 test "the timeline draws only what has happened" {
   // Walnut fell into danger at 02:25, and Millrace at 02:40. Orchard was silent from 22:30 to
   // 22:50.
