@@ -1,11 +1,13 @@
 // Where the replay stands. The whole night is private to this file, so a view can only see the
 // snapshot, which stops at the clock.
 import ./rules/clock { Minute, night_minutes }
+import ./rules/events
 import ./rules/replay { replay }
 import ./rules/route
 import ./story/night
 
 const log = night.invent()
+const event_minutes = events.so_far(replay(log, night_minutes)).map(entry => entry.at)
 
 pub table Speed | minutes_a_second: Int {
   slow          | 2
@@ -28,11 +30,11 @@ pub fn seek(minute: Int) {
 }
 
 pub fn seek_previous_event() {
-  seek(log.eventful_minutes().filter(minute => minute < @now).max() else 0)
+  seek(event_minutes.filter(minute => minute < @now).max() else 0)
 }
 
 pub fn seek_next_event() {
-  seek(log.eventful_minutes().filter(minute => minute > @now).min() else night_minutes)
+  seek(event_minutes.filter(minute => minute > @now).min() else night_minutes)
 }
 
 pub fn play_from_dusk() {

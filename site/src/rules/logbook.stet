@@ -76,8 +76,3 @@ pub fn Logbook.until(self, now: Minute) -> Logbook {
     notes: @notes.filter(note => note.at <= now),
   }
 }
-
-// The minutes at which equipment changed or somebody spoke.
-pub fn Logbook.eventful_minutes(self) -> List<Minute> {
-  @switches.map(switch => switch.at) + @notes.map(note => note.at)
-}
