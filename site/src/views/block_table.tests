@@ -32,6 +32,12 @@ test "sorting by margin and by temperature put different blocks first" {
   expect tab.texts(css(".name b"))[..2] == ["C4", "C3"]
 }
 
+test "a silent block isn't sorted as if it had the most margin" {
+  tab = open_at(4, 45)
+  tab.click("Margin")
+  expect tab.texts(css(".name b")).last() == "C3"
+}
+
 test "a spell is drawn at its time, and a click on it or on its row selects it" {
   // Quarry's spell starts 7 hours into the 10, and has lasted 45 of the night's 600 minutes.
   tab = open_at(4, 45)
