@@ -1,5 +1,6 @@
 import test_tabs { css }
-import ../driver { open_at, row_text, scrub, select }
+import ../driver { open_at, row_text, scrub, scrub_to, select }
+import ../mishaps
 
 with test_tabs
 
@@ -36,6 +37,28 @@ test "a silent block isn't sorted as if it had the most margin" {
   tab = open_at(4, 45)
   tab.click("Margin")
   expect tab.texts(css(".name b")).last() == "C3"
+}
+
+fn tenths_in(cell: Str) -> Int? {
+  cell.replace("−", "-").replace(".", "").replace("°", "").to_int()
+}
+
+test "in either direction, the rows run from the silent through the coldest to the warmest" {
+  set_time_limit(120s)
+  tab = open_at(21, 0)
+  for silence in mishaps.all.filter(mishap => mishap.is_silence()) {
+    for now in silence.from..silence.until by 53 {
+      scrub_to(tab, now)
+      for (header, cells) in [("Buds", ".blocks td strong"), ("Margin", ".margin")] {
+        tab.click(header)
+        rising = tab.texts(css(cells)).map(cell => tenths_in(cell))
+        known = rising.filter_map(figure => figure)
+        expect rising[0] is none and known.size == 13 and known == known.sorted()
+        tab.click(header)
+        expect tab.texts(css(cells)).map(cell => tenths_in(cell)) == rising.reversed()
+      }
+    }
+  }
 }
 
 test "a spell is drawn at its time, and a click on it or on its row selects it" {
