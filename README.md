@@ -35,6 +35,7 @@ The brief left these open, so they were decided here:
 - In the minute that the pond runs dry, what's left goes to the blocks in the estate's order. A
   block that gets some counts as running for that minute, and one that gets none has "No water".
 - Sprinklers that are started with no flow count as having failed.
+- Sorted by temperature or margin, a silent block counts as the coldest.
 - If a block has two readings or two switches in one minute, the one that was filed last holds.
 - "Saved" is the time that running equipment kept the buds above their limit, while a probe in the
   open air beside them was at or below it.

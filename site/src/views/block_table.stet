@@ -19,6 +19,8 @@ data BlockRow {
   condition: Condition,
   buds: Int?,
   margin: Int?,
+  buds_order: Int,
+  margin_order: Int,
   inversion: Int?,
   is_fan_starved: Bool,
   activity: Activity,
@@ -29,14 +31,21 @@ data BlockRow {
 
 BlockRow is fields.Fields
 
+// The table would put a blank last, after the safest block. So a silent one sorts as the coldest.
+fn silent_first(figure: Int?) -> Int { figure else Int.min_value() }
+
 fn row_for(track: Track) -> BlockRow {
   (sample, stage) = (track.current(), track.block.stage)
+  buds: Int? = sample.reading?.buds
+  margin = sample.reading.map(reading => stage.margin(reading.buds))
   BlockRow {
     block: track.block,
     limit: stage.limit,
     condition: sample.condition,
-    buds: sample.reading?.buds,
-    margin: sample.reading.map(reading => stage.margin(reading.buds)),
+    buds,
+    margin,
+    buds_order: silent_first(buds),
+    margin_order: silent_first(margin),
     inversion: sample.reading.map(reading => reading.inversion()),
     is_fan_starved: track.block.equipment == :fan
       and sample.reading is some(reading)
@@ -51,8 +60,8 @@ fn row_for(track: Track) -> BlockRow {
 const columns = [
   data_table.column("block", "Block"),
   data_table.column("limit", "Limit"),
-  data_table.column("buds", "Buds"),
-  data_table.column("margin", "Margin"),
+  data_table.column("buds_order", "Buds"),
+  data_table.column("margin_order", "Margin"),
   data_table.column("inversion", "Inversion"),
   data_table.column("activity", "Equipment"),
   data_table.column("night", "The night so far", cell_class: "night", has_data: false),
@@ -62,14 +71,14 @@ const columns = [
 ]
 
 table hint(field: Str) -> Str? {
-  "limit"     => "Damage begins at this temperature, for buds at this stage"
-  "buds"      => "The temperature among the buds, in °C"
-  "margin"    => "How far the buds are above or below their own limit"
-  "inversion" => "How much warmer it is at fan height. Under 1.5°, a fan can do little"
-  "danger"    => "Time at or below the limit"
-  "unknown"   => "Time with no reading, which never counts as safe"
-  "held"      => "Time that equipment kept the buds above their limit while the open air wasn't"
-  else        => none
+  "limit"        => "Damage begins at this temperature, for buds at this stage"
+  "buds_order"   => "The temperature among the buds, in °C"
+  "margin_order" => "How far the buds are above or below their own limit"
+  "inversion"    => "How much warmer it is at fan height. Under 1.5°, a fan can do little"
+  "danger"       => "Time at or below the limit"
+  "unknown"      => "Time with no reading, which never counts as safe"
+  "held"         => "Time that equipment kept the buds above their limit while the open air wasn't"
+  else           => none
 }
 
 pub view BlockTable() {
@@ -112,8 +121,8 @@ view Cell(row: BlockRow, field: Text) {
     "limit" => {
       <small>"{row.block.stage.label} "</small> {degrees_text(row.limit)}
     }
-    "buds" => <strong>{row.buds.map(degrees_text) else "?"}</strong>
-    "margin" => <span class="margin">{row.margin.map(difference_text) else "Silent"}</span>
+    "buds_order" => <strong>{row.buds.map(degrees_text) else "?"}</strong>
+    "margin_order" => <span class="margin">{row.margin.map(difference_text) else "Silent"}</span>
     "inversion" => <Inversion strength={row.inversion} is_weak={row.is_fan_starved}/>
     "activity" => <Machine block={row.block} activity={row.activity}/>
     "danger" => <Time minutes={row.danger} tone={:danger}/>

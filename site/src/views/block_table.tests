@@ -25,12 +25,12 @@ test "a silent sensor's row shows no old figures" {
   expect row_text(tab, :fox_gully) == "Bud burst −2.2° | ? | Silent | ? | None | – | 1 min | –"
 }
 
-test "sorting by margin and by temperature put different blocks first" {
+test "sorting by margin and by temperature put different blocks after the silent one" {
   tab = open_at(4, 45)
   tab.click("Margin")
-  expect tab.texts(css(".name b"))[..2] == ["B4", "A4"]
+  expect tab.texts(css(".name b"))[..3] == ["B3", "B4", "A4"]
   tab.click("Buds")
-  expect tab.texts(css(".name b"))[..2] == ["C4", "C3"]
+  expect tab.texts(css(".name b"))[..3] == ["B3", "C4", "C3"]
 }
 
 test "a silent block isn't sorted as if it had the most margin" {
