@@ -61,6 +61,14 @@ test "in either direction, the rows run from the silent through the coldest to t
   }
 }
 
+test "a small phone shows the whole of a row's equipment" {
+  tab = open_at(6, 0)
+  tab.resize(360, 740)
+  machine = tab.bounding_box(css("tr[data-block=millrace] .machine"))
+  panel = tab.bounding_box(css(".blocks"))
+  expect machine.x + machine.width <= panel.x + panel.width
+}
+
 test "a spell is drawn at its time, and a click on it or on its row selects it" {
   // Quarry's spell starts 7 hours into the 10, and has lasted 45 of the night's 600 minutes.
   tab = open_at(4, 45)
