@@ -106,6 +106,23 @@ test "nothing spills sideways, from a phone to a wide screen" {
   }
 }
 
+test "no panel's words or figures run past its edge, at any width" {
+  set_time_limit(120s)
+  tab = open_at(6, 40)
+  tab.click("Millrace cold spell from 05:45")
+
+  // These are the small phones, and the narrowest that each layout gets.
+  for width in [320, 360, 375, 390, 640, 700, 840, 1240, 1400] {
+    tab.resize(width, 900)
+    for name in ["blocks", "pond", "route", "inspector", "notebook"] {
+      panel = tab.bounding_box(css(".panel.{name}"))
+      parts = tab.bounding_boxes(css(".panel.{name} :is(span, strong, small, button, p, dd)"))
+      cut_off = parts.count(part => part.x + part.width > panel.x + panel.width)
+      expect not parts.is_empty() and (width, name, cut_off) == (width, name, 0)
+    }
+  }
+}
+
 test "selecting a spell scrolls to its explanation only if that's out of sight" {
   tab = open_at(7, 0)
   tab.resize(1440, 900)
