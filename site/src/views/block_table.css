@@ -44,3 +44,10 @@ strong { display: inline-block; min-width: 32px; }
   .blocks :global(tr > :nth-child(7)) { grid-column: span 3; }
   small { display: none; }
 }
+
+/* On a small phone, the equipment goes beside the night, and the totals take a third line. */
+@media (width < 390px) {
+  .blocks :global(:is(thead tr, tr[data-block])) { grid-template-columns: minmax(88px, 1fr) 42px 42px 54px 58px; }
+  .blocks :global(tr > :nth-child(7)) { grid-column: span 4; }
+  .blocks :global(tr > :nth-child(8)) { grid-column: span 3; }
+}
