@@ -1,7 +1,7 @@
 // Why a spell happened, going by what the block's equipment was doing in each of its minutes.
 import ./estate { Block }
 import ./spells { Spell }
-import ./track { Track }
+import ./track { Sample, Track }
 
 pub table Cause  | label: Str {
   unprotected    | "No protection"
@@ -40,9 +40,46 @@ fn cause_at(track: Track, minute: Int) -> Cause {
   }
 }
 
+// What has to be so in a minute for this cause to be blamed for it.
+spec fn is_borne_out(cause: Cause, block: Block, sample: Sample) -> Bool {
+  reading = sample.reading else return cause == :silence
+  is_starved_fan = block.equipment == :fan and reading.aloft - reading.open < 15
+  match cause {
+    :silence => false
+    :unprotected => sample.activity == :absent
+    :late_start => sample.activity is :idle | :failed
+    :breakdown => sample.activity == :failed
+    :stopped_early => sample.activity == :stopped
+    :dry_pond => sample.activity == :dry
+    :weak_inversion => sample.activity == :running and is_starved_fan
+    :catching_up | :outmatched => sample.activity == :running and not is_starved_fan
+  }
+}
+
+spec fn is_true_of(track: Track, finding: Finding) -> Bool {
+  0 <= finding.from < finding.until <= track.samples.size
+    and every minute in finding.from..finding.until {
+      is_borne_out(finding.cause, track.block, track.samples[minute])
+    }
+}
+
 pub fn findings(track: Track, spell: Spell) -> List<Finding> {
+  // Every minute of the spell has a cause, and nothing is blamed that wasn't so at the time.
+  claim every minute in spell.from..spell.until {
+    any finding in result { finding.from <= minute < finding.until }
+  }
+
+  claim every finding in result {
+    spell.from <= finding.from and finding.until <= spell.until and is_true_of(track, finding)
+  }
+
   var found = List<Finding>()
   for minute in spell.from..spell.until {
+    invariant (found.last()?.until else spell.from) == minute
+    invariant every finding in found {
+      spell.from <= finding.from and finding.until <= minute and is_true_of(track, finding)
+    }
+
     cause = cause_at(track, minute)
     if edit found.last() is some(latest) and latest.cause == cause {
       latest.until = minute + 1

@@ -14,6 +14,25 @@ pub fn so_far(snapshot: Snapshot) -> List<Event> {
   claim every event in result { event.at <= snapshot.now }
   claim result.is_sorted_by(event => event.at)
 
+  // No switch or radio call is left out, and nor is the pond running dry.
+  claim every switch in snapshot.past.switches {
+    any event in result {
+      event.at == switch.at and event.block == switch.block and event.kind is :equipment | :alarm
+    }
+  }
+
+  claim every note in snapshot.past.notes {
+    any event in result {
+      event.at == note.at and event.block == note.block and event.words == note.words
+    }
+  }
+
+  claim if snapshot.water.ran_dry_at() is some(minute) {
+    any event in result {
+      event.at == minute and event.block is none and event.kind == :alarm
+    }
+  }
+
   var events = snapshot.past.switches.map(switch_event)
   if snapshot.water.ran_dry_at() is some(at) {
     events.push(Event { at, kind: :alarm, block: none, source: "Pond", words: "ran dry." })
@@ -72,6 +91,9 @@ const lead_up_minutes = 30
 // its equipment as the spell found it.
 pub fn behind(snapshot: Snapshot, spell: Spell) -> List<Event> {
   claim every event in result { event.at <= min(snapshot.now, spell.until) }
+  claim every event in so_far(snapshot) {
+    if event.block == spell.block and spell.from <= event.at <= spell.until { result.has(event) }
+  }
 
   block = spell.block
   in_force =

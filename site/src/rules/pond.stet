@@ -194,6 +194,11 @@ pub fn Water.outflow(self, switches: [Switch]) -> Int {
 
 // The minute at which the pond will be empty, if nobody touches a valve.
 pub fn Water.dry_by(self, switches: [Switch]) -> Int? {
+  spec now = @levels.size - 1
+  spec asked = demand(switches, now)
+  claim (result is none) == (@pond.level == 0 or asked == 0)
+  claim if result is some(dry) { (dry - now - 1) * asked < @pond.level <= (dry - now) * asked }
+
   outflow = @outflow(switches)
   if outflow == 0 { return none }
   @levels.size - 1 + @pond.level.ceil_div(outflow)
