@@ -129,3 +129,22 @@ test "each spell looks the same when it's wound back to, stepped to or skipped t
     }
   }
 }
+
+fn bar_sizes(tab: BrowserTab) -> List<(F64, F64)> {
+  tab.bounding_boxes(css(".spell, .bar i, .weight i, .tank .water"))
+    .map(box => (box.width, box.height))
+}
+
+test "the bars are as long as in a new tab, after a jump in either direction" {
+  set_time_limit(5m)
+  traveler = open_at(7, 0)
+  traveler.resize(1440, 900)
+  for now in [519, 95, 465, 0, 560, 340] {
+    scrub_to(traveler, now)
+    direct = open_tab("/")
+    direct.resize(1440, 900)
+    scrub_to(direct, now)
+    expect bar_sizes(traveler) == bar_sizes(direct) and bar_sizes(direct).size > 2 * Block.all.size
+    direct.close()
+  }
+}
