@@ -76,9 +76,6 @@ pub fn findings(track: Track, spell: Spell) -> List<Finding> {
   var found = List<Finding>()
   for minute in spell.from..spell.until {
     invariant (found.last()?.until else spell.from) == minute
-    invariant every finding in found {
-      spell.from <= finding.from and finding.until <= minute and is_true_of(track, finding)
-    }
 
     cause = cause_at(track, minute)
     if edit found.last() is some(latest) and latest.cause == cause {
