@@ -31,3 +31,7 @@ test "a weak inversion is blamed only while a fan is running" {
 test "the pond is blamed from the minute that it's empty" {
   expect diagnose(:millrace, [(0, :start(100))]) == "outmatched 95, dry_pond 5"
 }
+
+test "shutting off sprinklers that have run dry isn't stopping early" {
+  expect diagnose(:millrace, [(0, :start(100)), (97, :stop)]) == "outmatched 95, dry_pond 5"
+}
