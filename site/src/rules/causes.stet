@@ -41,9 +41,14 @@ fn cause_at(track: Track, minute: Int) -> Cause {
 }
 
 // What has to be so in a minute for this cause to be blamed for it.
-spec fn is_borne_out(cause: Cause, block: Block, sample: Sample) -> Bool {
+spec fn is_borne_out(cause: Cause, track: Track, minute: Int) -> Bool {
+  sample = track.samples.get(minute) else return false
   reading = sample.reading else return cause == :silence
-  is_starved_fan = block.equipment == :fan and reading.aloft - reading.open < 15
+
+  // Once a block's water has run out, neither the crew nor the equipment is to blame.
+  if track.samples[..minute].any(past => past.activity == :dry) { return cause == :dry_pond }
+
+  is_starved_fan = track.block.equipment == :fan and reading.aloft - reading.open < 15
   match cause {
     :silence => false
     :unprotected => sample.activity == :absent
@@ -58,9 +63,7 @@ spec fn is_borne_out(cause: Cause, block: Block, sample: Sample) -> Bool {
 
 spec fn is_true_of(track: Track, finding: Finding) -> Bool {
   0 <= finding.from < finding.until <= track.samples.size
-    and every minute in finding.from..finding.until {
-      is_borne_out(finding.cause, track.block, track.samples[minute])
-    }
+    and every minute in finding.from..finding.until { is_borne_out(finding.cause, track, minute) }
 }
 
 pub fn findings(track: Track, spell: Spell) -> List<Finding> {
