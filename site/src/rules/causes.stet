@@ -27,6 +27,10 @@ fn cause_at(track: Track, minute: Int) -> Cause {
   sample = track.samples[minute]
   reading = sample.reading else return :silence
   earlier = track.samples[..minute]
+
+  // The pond never refills, so a later stop or fault makes no difference to the buds.
+  if earlier.any(past => past.activity == :dry) { return :dry_pond }
+
   match sample.activity {
     :absent => :unprotected
     :failed if earlier.any(past => past.activity == :running) => :breakdown
