@@ -12,6 +12,22 @@ tried only in Chromium.
     stet prove          # proves its claims
     stet test           # runs its tests, some of them in Chromium
 
+## Questions for the owner
+
+The brief doesn't settle these, and the proofs allow each of them.
+
+1. **Should silence outrank measured cold, however mild the air was?** A silent minute always weighs
+   half a degree. At 04:45, Orchard's 20 silent minutes from a mild 22:30 put it ahead of Quarry, which
+   has been in danger for 45. Silence could be weighed by the block's last margin instead.
+2. **Should time spent exactly at the limit count toward a block's rank?** It's danger, but it adds no
+   cold, so hours of it would rank behind one missed report. Each such minute could have a least weight.
+3. **Should a stop name the cause that lasted longest, or the one that did most harm?** It names the
+   longest single stretch. At 06:15, Millrace says "Breakdown" beside 137.0 °·min, of which 89.0 came
+   from the dry pond.
+4. **Should a dry-pond spell list other blocks' valves?** It lists only its own block's events and the
+   pond's. Without Willow's wrong valve the pond would have lasted the night, but that valve shows only
+   in the log, the ledger and the lessons.
+
 ## Using it
 
 The page opens paused at 04:45. Press **From dusk** to watch the whole night, or drag along the
@@ -51,7 +67,10 @@ panic. What's worked out from the snapshot is proved whenever the code returns a
 
 - **The clock.** Two nights that are the same up to a moment give the same snapshot of it, whatever
   follows. It has every event up to then, and nothing later. The log is in order of time, and neither
-  it nor the events behind a spell go past the clock. That they leave nothing out is only tested.
+  it nor the events behind a spell go past the clock.
+- **The log.** It has an entry for each switch and radio call, and for the pond running dry. The
+  events behind a spell include all of the log's entries for that block during it. The entries for
+  silent sensors, and which other events are shown behind a spell, are only tested.
 - **Silence and danger.** A block's minute is unknown exactly when its sensor hadn't reported in the
   last five. Any other minute is judged by the newest reading, against that block's own limit.
   Neither colder air nor a later growth stage takes a bud out of danger.
@@ -60,13 +79,17 @@ panic. What's worked out from the snapshot is proved whenever the code returns a
   the time that has passed, and no minute of danger or silence counts as saved.
 - **Spells.** A block's spells cover its night with no gap or overlap, each true of all its minutes.
   Its list of cold and silent spells covers exactly its minutes of danger and silence.
+- **Causes.** Every minute of a spell has a cause that fits its reading and what the equipment was
+  doing. Once a block's water has run out, its cold is blamed on the pond alone. Whether a fault is a
+  late start or a breakdown, and whether running equipment is still catching up, are only tested.
 - **Equipment.** In each minute, a fan or sprinkler does what its latest start, stop or fault said.
   Sprinklers ask for just the flow that they were started with. They're running in exactly the
   minutes that add to their line in the pond's ledger, and never dry while it has enough for all.
 - **The pond.** At each minute it's down by all that the sprinklers have asked for, or else it's
   empty. The drawdown is both the fall in its level and the sum of the blocks' water. Until it's dry,
   each block has had just what it asked for. The last of the water goes to the blocks in the
-  estate's order, and none gets more than it asked for.
+  estate's order, and none gets more than it asked for. The forecast is the first minute at which the
+  valves that are open now would leave it empty.
 - **The route.** It has exactly the blocks that have been in danger or silent, each with the cold and
   the silence that its own readings and limit give. It's ranked as described above, ties included. No
   block waits behind one that had less cold and no more silence.
@@ -79,21 +102,22 @@ panic. What's worked out from the snapshot is proved whenever the code returns a
   of the pond.
 - Which of two events in one minute holds is only tested.
 
-The compiler also checks that only the player can reach the whole night, so a view can't read ahead
-in the story. The player's **Next event** button does look ahead, for the time to jump to. No rule
-rests on a check at run time, though the views' indexes and arithmetic keep their usual guards.
+The compiler also checks that no view uses the whole night or its script. It wouldn't stop another
+file in story/, such as land.stet, from passing the script on, though none does. The player's **Next
+event** button does look ahead, for the time to jump to. No rule rests on a check at run time, though
+the views' indexes and arithmetic keep their usual guards.
 
 ## What's only tested
 
-Everything that's drawn or worded is only tested, and so are the causes of a spell, the choice of
-events behind it, the pond's forecast, the lessons, the map and the controls. Each panel has its own
-tests, and three files in site/src go through the whole invented night on the page:
+Everything that's drawn or worded is only tested, and so are the cause that a stop names, the
+lessons, the map and the controls. Each panel has its own tests, and three files in site/src go
+through the whole invented night on the page:
 
 | | |
 |-|-|
 | figures.tests | The rows, the blocks' colors, the route and the pond agree with a plain model. |
 | hindsight.tests | The log, the lessons, the timeline, and each spell's explanation and chart have all that has happened by the clock, and nothing later. |
-| journeys.tests | A moment that's played, wound back, stepped or skipped to looks as it does in a new tab, with a spell picked, the rows sorted, and the log or the lessons open. This compares words, drawings and colors, but not the lengths of bars. |
+| journeys.tests | A moment that's played, wound back, stepped or skipped to looks as it does in a new tab, with a spell picked, the rows sorted, and the log or the lessons open. This compares words, drawings and colors, and at six moments the lengths of bars. |
 
 They don't draw all 601 minutes. The first two take the minutes around each change, and others spread
 over the night, and the third compares about 60 moments. They share a handwritten list of the night's
