@@ -12,22 +12,6 @@ tried only in Chromium.
     stet prove          # proves its claims
     stet test           # runs its tests, some of them in Chromium
 
-## Questions for the owner
-
-The brief doesn't settle these, and the proofs allow each of them.
-
-1. **Should silence outrank measured cold, however mild the air was?** A silent minute always weighs
-   half a degree. At 04:45, Orchard's 20 silent minutes from a mild 22:30 put it ahead of Quarry, which
-   has been in danger for 45. Silence could be weighed by the block's last margin instead.
-2. **Should time spent exactly at the limit count toward a block's rank?** It's danger, but it adds no
-   cold, so hours of it would rank behind one missed report. Each such minute could have a least weight.
-3. **Should a stop name the cause that lasted longest, or the one that did most harm?** It names the
-   longest single stretch. At 06:15, Millrace says "Breakdown" beside 137.0 °·min, of which 89.0 came
-   from the dry pond.
-4. **Should a dry-pond spell list other blocks' valves?** It lists only its own block's events and the
-   pond's. Without Willow's wrong valve the pond would have lasted the night, but that valve shows only
-   in the log, the ledger and the lessons.
-
 ## Using it
 
 The page opens paused at 04:45. Press **From dusk** to watch the whole night, or drag along the
@@ -42,6 +26,27 @@ tonight** tab lists the lessons so far, and `?` opens a guide to the terms and t
   near within a degree above it, and otherwise safe.
 - **Silence is unknown, and never safe.** A reading stands for five minutes, until the next is due.
 - **The pond drops by just what's sprinkled.** Once it's dry, an open valve gets nothing.
+- **A block's causes add up** to just the weight that ranks it, and none outweighs the one that its
+  stop names.
+- **The water in an explanation is the same as in the pond's ledger** at that moment.
+
+The owner settled these:
+
+- A silent minute weighs half a degree, however mild the last reading was, since a sensor that dies
+  at dusk says nothing about dawn. So silence can rank too high or too low.
+- A minute exactly at the limit is danger, and puts its block on the route, but adds no weight.
+- A stop names its heaviest cause, over all of the block's spells so far, with each minute weighed as
+  the route weighs it. A tie goes to the cause with more minutes, and then to the one that came
+  first. A cause that has only just begun takes part with no weight and no minutes.
+- A spell that has "Pond ran dry" among its causes says how much water each block drew, largest
+  first, with ties in the estate's order. A block that drew none is left out. An amount is marked
+  "wasted" exactly when **For tonight** calls it that.
+- Such a spell's events also have every start, stop and fault of any block's sprinklers, from dusk
+  through the minute at which the log says that the pond ran dry. Each appears once, in the log's order.
+- Any spell's events go back at least 30 minutes before it. They go further if that's needed to reach
+  the switch that left the block's equipment as the spell found it.
+- On the map, a route number has its center inside its own block. It touches no other block, and
+  hides no name, temperature or equipment.
 
 The brief left these open, so they were decided here:
 
