@@ -1,9 +1,13 @@
 import ../story/night
 import ./clock { Minute, at, time_text }
+import ./logbook { Logbook, Note }
+import ./nights { reports }
 import ./replay { replay }
 
-fn behind_latest(block: Block, now: Minute) -> List<Text> {
-  snapshot = replay(night.invent(), now)
+const invented_night = night.invent()
+
+fn behind_latest(block: Block, now: Minute, log: Logbook = invented_night) -> List<Text> {
+  snapshot = replay(log, now)
   spell = spells.troubles(snapshot.track(block)).last() else panic("the block has had no spell")
   behind(snapshot, spell).map(event => "{time_text(event.at)} {event.source}")
 }
@@ -22,4 +26,14 @@ test "the dry pond is behind a spell under sprinklers, but not one under a fan" 
 test "a sensor isn't said to be back until it is" {
   expect behind_latest(:orchard, at(22, 49)) == ["22:30 Orchard"]
   expect behind_latest(:orchard, at(22, 50)) == ["22:30 Orchard", "22:50 Orchard", "22:50 Priya"]
+}
+
+test "a spell's events go back 30 minutes" {
+  log = Logbook(readings: reports(:chapel, List.filled(60, some(50)) + [some(-30)]), notes: [
+    Note { at: at(1, 29), block: :chapel, speaker: "Tom", words: "Chapel is cooling." },
+    Note { at: at(1, 30), block: :chapel, speaker: "Priya", words: "There's frost on the grass." },
+  ])
+  expect spells.troubles(replay(log, at(2, 0)).track(:chapel)).map(spell => spell.from)
+    == [Int(at(2, 0))]
+  expect behind_latest(:chapel, at(2, 0), log: log) == ["01:30 Priya"]
 }
