@@ -83,11 +83,19 @@ fn evidence(block: Block, now: Int) -> Text {
   parts.join(", ")
 }
 
+// Only Millrace has two spells, both cold and with different causes. Catching up never weighs most.
+fn worst_cause(block: Block, now: Int) -> Text {
+  begun = mishaps.all.filter(mishap => mishap.block == block and mishap.from <= now)
+  worst = begun.max_by(mishap => cold(block, min(now, mishap.mended)) - cold(block, mishap.from))
+  worst?.cause else panic("every stop has had a spell")
+}
+
 fn expect_route(tab: BrowserTab, now: Int) {
   stops = Block.all
     .filter(block => has_been("danger", block, now) or has_been("unknown", block, now))
     .sorted_by(block => -cold(block, now) - 5 * minutes_in("unknown", block, now))
   expect tab.texts(css(".stop b")) == stops.map(block => Text(block.title))
+  expect tab.texts(css(".stop small")) == stops.map(block => worst_cause(block, now))
   expect tab.texts(css(".evidence")) == stops.map(block => evidence(block, now))
   expect tab.count(css(".pin")) == stops.size
 }

@@ -1,15 +1,11 @@
 // The scouting route, as a ranked list.
 import ../player
-import ../rules/causes { Cause }
 import ../rules/clock { duration_text, sunrise }
+import ../rules/harm
 import ../rules/route { Stop }
 import ../rules/track { Track }
 import ../rules/units { tenths_text }
 import ../selection
-
-fn main_cause(track: Track) -> Cause? {
-  causes.so_far(track).max_by(finding => finding.minutes(track.now()))?.cause
-}
 
 fn evidence(stop: Stop, track: Track) -> Text {
   cold = "{tenths_text(stop.dose)} °·min"
@@ -58,7 +54,7 @@ view StopButton(rank: Int, stop: Stop, scale: Int) {
   >
     <span class="rank">{rank}</span>
     <b>{stop.block.title}</b>
-    <small>{main_cause(@track)?.label else ""}</small>
+    <small>{harm.main_cause(@track)?.label else ""}</small>
     <span class="weight">
       <i class="measured" style.width="{share(stop.dose)}%"></i>
       <i class="assumed" style.width="{share(stop.urgency() - stop.dose)}%"></i>

@@ -1,4 +1,4 @@
-import test_tabs { css }
+import test_tabs { BrowserTab, css }
 import ../driver { open_at, scrub }
 
 with test_tabs
@@ -21,6 +21,29 @@ test "a stop gives the cold that was measured there" {
   tab.click(css(".stop b", text: "Quarry"))
   expect tab.texts(css(".stop[aria-pressed=true] .evidence")) == ["7.5 °·min"]
   expect tab.texts(css(".plot.chosen .title")) == ["Quarry"]
+}
+
+fn cause_and_evidence(tab: BrowserTab, title: Str) -> (Text, Text) {
+  index = tab.texts(css(".stop b")).find(title) else panic("the block isn't on the route")
+  (tab.texts(css(".stop small"))[index], tab.texts(css(".evidence"))[index])
+}
+
+test "a stop names the cause that has done most harm by the clock" {
+  tab = open_at(6, 0)
+  for (hour, minute, cause, cold) in [
+    (6, 0, "Breakdown", "84.5 °·min"),
+    (6, 1, "Pond ran dry", "87.9 °·min"),
+    (6, 15, "Pond ran dry", "137.0 °·min"),
+    (7, 0, "Pond ran dry", "204.0 °·min"),
+    (6, 0, "Breakdown", "84.5 °·min"),
+  ] {
+    scrub(tab, hour, minute)
+    expect cause_and_evidence(tab, "Millrace") == (cause, cold)
+  }
+}
+
+test "a stop names a cause in the minute that it joins the route" {
+  expect cause_and_evidence(open_at(2, 25), "Walnut") == ("Late start", "0.0 °·min")
 }
 
 test "the map's trail visits the gates in the list's order" {
