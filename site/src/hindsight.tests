@@ -93,6 +93,10 @@ fn expect_explained(tab: BrowserTab, mishap: Mishap, now: Int) {
     == ["{time_text(mishap.from)}–{end} {mishap.kind()}"]
   expect tab.texts(css(".explanation h3")) == [heading_by(mishap, now)]
   expect tab.texts(css(".findings b")) == findings_by(mishap, now)
+
+  // Both dry-pond spells begin after the ledger has stopped changing.
+  expect tab.texts(css(".draws dd")).join(", ")
+    == if mishap.cause == "Pond ran dry" { "382.8 m³, 346.2 m³, 221.0 m³ wasted" } else { "" }
 }
 
 // The latest minute that a path reaches, or none if it's empty.

@@ -95,6 +95,10 @@ pub fn findings(track: Track, spell: Spell) -> List<Finding> {
   found
 }
 
+pub fn blames_pond(track: Track, spell: Spell) -> Bool {
+  findings(track, spell).any(finding => finding.cause == :dry_pond)
+}
+
 // The findings for all of a block's cold and silent spells.
 pub fn so_far(track: Track) -> List<Finding> {
   spells.troubles(track).flat_map(spell => findings(track, spell))

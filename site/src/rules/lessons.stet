@@ -19,6 +19,10 @@ pub fn so_far(snapshot: Snapshot) -> List<Lesson> {
   waste + route.plan(snapshot.tracks).flat_map(stop => from_spells(snapshot.track(stop.block)))
 }
 
+pub fn is_water_wasted(snapshot: Snapshot, block: Block) -> Bool {
+  from_waste(snapshot.track(block), snapshot.water.pond.sprinkled_on(block)) is not none
+}
+
 // Sprinklers rightly start early, so it's waste only with this much margin throughout.
 const ample_margin = 40
 

@@ -2,10 +2,11 @@
 import ../player
 import ../rules/causes { Finding }
 import ../rules/clock { duration_text, time_text }
+import ../rules/draws { Draw }
 import ../rules/events
 import ../rules/spells { Spell }
 import ../rules/track { Track, coldest }
-import ../rules/units { degrees_text, difference_text }
+import ../rules/units { degrees_text, difference_text, water_text }
 import ./event_list { EventList }
 
 fn summary(track: Track, spell: Spell) -> Text {
@@ -61,6 +62,22 @@ pub view Explanation(spell: Spell) {
         </li>
       }
     </ul>
+    <WaterDrawn drawn={draws.behind(player.snapshot, spell)}/>
     <EventList events={events.behind(player.snapshot, spell)}/>
   </div>
+}
+
+view WaterDrawn(drawn: [Draw]) {
+  if drawn.is_empty() { return }
+  <h4>"Where the water went"</h4>
+  <dl class="draws">
+    for draw in drawn {
+      <div>
+        <dt>{draw.block.title}</dt>
+        <dd>
+          {water_text(draw.water)} if draw.is_wasted { " " <b>"wasted"</b> }
+        </dd>
+      </div>
+    }
+  </dl>
 }

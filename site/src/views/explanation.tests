@@ -55,6 +55,24 @@ test "a starved fan and a silent sensor are explained with their readings" {
   expect tab.is_visible("It last read −1.8° at 03:05, a margin of +0.4°.")
 }
 
+test "a dry-pond spell says where the water went" {
+  tab = open_at(6, 15)
+  for spell in ["Heron Flat cold spell from 05:40", "Millrace cold spell from 05:45"] {
+    tab.click(spell)
+    expect tab.is_visible("Where the water went")
+    expect tab.texts(css(".draws dt")) == ["Heron Flat", "Millrace", "Willow"]
+    expect tab.texts(css(".draws dd")) == ["382.8 m³", "346.2 m³", "221.0 m³ wasted"]
+  }
+}
+
+test "a watered block's other spell has no amounts, and only its own events" {
+  tab = open_at(6, 15)
+  tab.click("Millrace cold spell from 02:40")
+  expect not tab.is_visible("Where the water went") and tab.count(css(".draws")) == 0
+  expect tab.texts(css(".explanation .events button")) == ["02:35", "02:38", "03:10"]
+  expect tab.texts(css(".explanation .events b")) == ["Millrace", "Marek", "Millrace"]
+}
+
 test "an event's time takes the clock there" {
   tab = open_at(5, 0)
   tab.click(css(".explanation button", text: "02:45"))
