@@ -1,4 +1,5 @@
 // The night so far as one list to read: switches, radio calls, silences and the pond running dry.
+import ./causes
 import ./estate { Block }
 import ./logbook { Switch }
 import ./replay { Snapshot }
@@ -88,7 +89,8 @@ fn sensor_events(spell: Spell, now: Int) -> List<Event> {
 const lead_up_minutes = 30
 
 // The block's events during a spell and just before it. They go back as far as the switch that left
-// its equipment as the spell found it.
+// its equipment as the spell found it. A dry-pond spell also has every block's sprinkler switches,
+// until the pond ran dry.
 pub fn behind(snapshot: Snapshot, spell: Spell) -> List<Event> {
   claim every event in result { event.at <= min(snapshot.now, spell.until) }
   claim every event in so_far(snapshot) {
@@ -99,7 +101,19 @@ pub fn behind(snapshot: Snapshot, spell: Spell) -> List<Event> {
   in_force =
     snapshot.past.switches.last_where(switch => switch.block == block and switch.at <= spell.from)
   since = min(in_force?.at else spell.from, spell.from - lead_up_minutes)
-  so_far(snapshot).filter(event => event.concerns(block) and since <= event.at <= spell.until)
+  blames_pond = causes.blames_pond(snapshot.track(block), spell)
+
+  // A block that gets none of the last water is dry a minute before the pond is.
+  dry_at = snapshot.water.ran_dry_at() else snapshot.now
+  so_far(snapshot).filter(event => {
+    is_own = event.concerns(block) and since <= event.at
+    is_behind_pond = blames_pond and event.switches_sprinklers() and event.at <= dry_at
+    (is_own or is_behind_pond) and event.at <= spell.until
+  })
+}
+
+fn Event.switches_sprinklers(self) -> Bool {
+  @kind is :equipment | :alarm and @block?.equipment == :sprinklers
 }
 
 fn Event.concerns(self, block: Block) -> Bool {

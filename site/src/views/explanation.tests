@@ -65,6 +65,32 @@ test "a dry-pond spell says where the water went" {
   }
 }
 
+test "a dry-pond spell lists every block's valves" {
+  tab = open_at(6, 15)
+  for (spell, called_at, call) in [
+    ("Heron Flat cold spell from 05:40", "05:40", "Pump's sucking air. The ice is going milky."),
+    (
+      "Millrace cold spell from 05:45",
+      "05:42",
+      "Millrace has stopped too. Wet buds, and no water.",
+    ),
+  ] {
+    tab.click(spell)
+    expect tab.texts(css(".explanation .events button"))
+      == ["23:50", "00:20", "00:25", "02:35", "03:10", "03:15", "05:40", called_at]
+    expect tab.texts(css(".explanation .events p")) == [
+      "Millrace sprinklers started at 1.1 m³/min.",
+      "Heron Flat sprinklers started at 1.2 m³/min.",
+      "Willow sprinklers started at 1.3 m³/min: wrong valve.",
+      "Millrace sprinklers failed: clogged filter.",
+      "Millrace sprinklers started at 1.1 m³/min: filter cleared.",
+      "Willow sprinklers stopped: mistake noticed.",
+      "Pond ran dry.",
+      "Marek “{call}”",
+    ]
+  }
+}
+
 test "a watered block's other spell has no amounts, and only its own events" {
   tab = open_at(6, 15)
   tab.click("Millrace cold spell from 02:40")
