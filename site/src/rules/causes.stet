@@ -107,6 +107,10 @@ pub fn so_far(track: Track) -> List<Finding> {
 // The cause of each minute of danger or silence, and none for any other minute.
 pub fn by_minute(track: Track) -> List<Cause?> {
   List.filled_by(track.samples.size, minute => {
-    if track.samples[minute].condition is :danger | :unknown { some(cause_at(track, minute)) } else { none }
+    if track.samples[minute].condition is :danger | :unknown {
+      some(cause_at(track, minute))
+    } else {
+      none
+    }
   })
 }

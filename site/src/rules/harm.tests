@@ -1,6 +1,5 @@
 import ../story/night
 import ./clock { Minute, at }
-import ./estate { Block }
 import ./logbook { Logbook }
 import ./nights { reports }
 import ./replay { replay }

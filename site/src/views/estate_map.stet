@@ -15,9 +15,18 @@ const pond_shape = "M-46 2C-48-20-18-30 6-26S52-14 48 8 18 30-8 28-44 22-46 2Z"
 const fan_blades = "M0 0C4-5 14-4 14 0S4 5 0 0-14-4-14 0-4 5 0 0Z"
 const water_drop = "M0-8C3-3 6 0 6 3A6 6 0 0 1-6 3C-6 0-3-3 0-8Z"
 
+// A route number goes below the temperature, on the left. A narrow block such as Millrace has no
+// room for it beside a centered spray, so a numbered block's equipment moves to the right.
+const pin_offset = land.Point(-27.0, 25.0)
+const machine_shift = 14
+
+fn pin_place(block: Block) -> land.Point {
+  center = land.center(block)
+  land.Point(center.x + pin_offset.x, center.y + pin_offset.y)
+}
+
 pub view EstateMap() {
-  // The route goes from gate to gate, and each block's gate is at its northwest corner.
-  live gates = player.stops.map(stop => land.outline(stop.block)[0])
+  live pins = player.stops.map(stop => pin_place(stop.block))
 
   <section class="panel map" class.moving={player.is_playing}>
     <Zoomable label="Contour map of the estate" fills={true}>
@@ -29,9 +38,9 @@ pub view EstateMap() {
         <Patterns/>
         <Terrain air={cold_air.estimate(player.snapshot)}/>
         <Pond/>
-        if @gates.size > 1 { <path class="trail" d={scenery.line(@gates)}/> }
+        if @pins.size > 1 { <path class="trail" d={scenery.line(@pins)}/> }
         for track in player.snapshot.tracks { <Plot block={track.block} sample={track.current()}/> }
-        for index, gate in @gates key index { <Pin place={gate} rank={index + 1}/> }
+        for index, place in @pins key index { <Pin place={place} rank={index + 1}/> }
       </svg>
     </Zoomable>
     <footer>
@@ -85,6 +94,7 @@ view Pond() {
 view Plot(block: Block, sample: Sample) {
   live outline = scenery.closed_line(land.outline(block))
   live center = land.center(block)
+  live has_pin = player.stops.any(stop => stop.block == block)
 
   <g
     class="plot is-{sample.condition.name}"
@@ -104,14 +114,18 @@ view Plot(block: Block, sample: Sample) {
       <text class="degrees" y="6">
         {sample.reading.map(reading => degrees_text(reading.buds)) else "?"}
       </text>
-      <Machine block={block} activity={sample.activity}/>
+      <Machine
+        block={block}
+        activity={sample.activity}
+        shift={if @has_pin { machine_shift } else { 0 }}
+      />
     </g>
   </g>
 }
 
-view Machine(block: Block, activity: Activity) {
+view Machine(block: Block, activity: Activity, shift: Int) {
   if activity == :absent { return }
-  <g class="machine machine-{activity.name}" transform="translate(0 23)">
+  <g class="machine machine-{activity.name}" transform="translate({shift} 23)">
     if activity == :running { <ellipse class="reach" rx="26" ry="11"/> }
     if block.equipment == :fan {
       <path class="blades" d={fan_blades}/>

@@ -1,5 +1,6 @@
-import test_tabs { BrowserTab, css }
+import test_tabs { BoundingBox, BrowserTab, css }
 import ../driver { open_at, scrub }
+import ../story/land { Point }
 
 with test_tabs
 
@@ -45,4 +46,76 @@ test "a block is selected on the map by the pointer or the keyboard" {
   expect tab.texts(css(".plot.chosen .title")) == ["Willow"]
   tab.press_in("Ridge on the map: Safe", "space")
   expect tab.texts(css(".plot.chosen .title")) == ["Ridge"]
+}
+
+// How far a point is outside a block, going by the side that it's furthest beyond. It's negative
+// inside, since every outline is convex and runs clockwise.
+fn distance_outside(block: Block, point: Point) -> F64 {
+  corners = land.outline(block)
+  beyond = List.filled_by(corners.size, side => {
+    (from, to) = (corners[side], corners[(side + 1) % corners.size])
+    ((point.x - from.x) * (to.y - from.y) - (point.y - from.y) * (to.x - from.x))
+      / from.distance(to)
+  })
+
+  beyond.max() else panic("a block has sides")
+}
+
+// A bounding box leaves out strokes. These are the outer halves of a pin's and a chosen block's.
+const pin_rim = 0.75
+const block_rim = 2.0
+
+fn expect_only_on(block: Block, center: Point, radius: F64) {
+  touched =
+    Block.all.filter(other => distance_outside(other, center) <= radius + pin_rim + block_rim)
+  expect touched == [block] and distance_outside(block, center) < 0.0
+}
+
+test "every block has room for a number, even one that stays off the route tonight" {
+  for block in Block.all { expect_only_on(block, pin_place(block), 12.0) }
+}
+
+// The matches' boxes in the map's meters, going by where Ridge's outline is on the screen.
+fn boxes_on_map(tab: BrowserTab, selector: Str) -> List<BoundingBox> {
+  ridge = tab.bounding_box(css("[data-plot=ridge] .ground"))
+  [west, north, east, _] = land.outline(:ridge) else panic("a block has four corners")
+  scale = (east.x - west.x) / ridge.width
+  tab.bounding_boxes(css(selector)).map(box => BoundingBox {
+    x: west.x + (box.x - ridge.x) * scale,
+    y: north.y + (box.y - ridge.y) * scale,
+    width: box.width * scale,
+    height: box.height * scale,
+  })
+}
+
+fn distance_to(box: BoundingBox, point: Point) -> F64 {
+  point.distance(
+    Point(point.x.clamp(box.x, box.x + box.width), point.y.clamp(box.y, box.y + box.height))
+  )
+}
+
+test "each route number is inside its own block, touches no other, and hides nothing" {
+  set_time_limit(120s)
+  tab = open_at(4, 45)
+  for width in [1440, 390] {
+    tab.resize(width, 900)
+
+    // At 04:45 Millrace's sprinklers are running, and their spray takes up the most room.
+    for (hour, minute, stops) in [(4, 45, 6), (6, 15, 10), (7, 0, 10)] {
+      scrub(tab, hour, minute)
+      titles = tab.texts(css(".stop b"))
+      shown = boxes_on_map(tab, ".plot :is(.title, .degrees, .machine)")
+      expect tab.texts(css(".pin")) == List.filled_by(stops, index => "{index + 1}")
+      expect shown.size == 14 + 14 + 8
+      for index, pin in boxes_on_map(tab, ".pin") {
+        block =
+          Block.all.first_where(named => named.title == titles[index]) else panic("no such block")
+        radius = pin.width / 2.0
+        center = Point(pin.x + radius, pin.y + radius)
+        expect_only_on(block, center, radius)
+        hidden = shown.count(box => distance_to(box, center) <= radius + pin_rim)
+        expect (width, hour, block, hidden) == (width, hour, block, 0)
+      }
+    }
+  }
 }

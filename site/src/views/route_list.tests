@@ -46,10 +46,10 @@ test "a stop names a cause in the minute that it joins the route" {
   expect cause_and_evidence(open_at(2, 25), "Walnut") == ("Late start", "0.0 °·min")
 }
 
-test "the map's trail visits the gates in the list's order" {
+test "the map's trail visits the numbers in the list's order" {
   tab = open_at(3, 5)
   expect tab.texts(css(".stop b")) == ["Millrace", "Orchard", "Walnut"]
-  expect tab.attribute(css(".trail"), "d") == "M424.0 250.0 44.0 296.0 318.0 158.0"
+  expect tab.attribute(css(".trail"), "d") == "M443.5 315.5 75.5 359.0 344.5 219.5"
   expect tab.texts(css(".pin")) == ["1", "2", "3"]
 }
 
