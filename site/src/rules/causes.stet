@@ -80,6 +80,11 @@ pub fn findings(track: Track, spell: Spell) -> List<Finding> {
     spell.from <= finding.from and finding.until <= spell.until and is_true_of(track, finding)
   }
 
+  // A spell's explanation blames each minute on the same cause as the route does.
+  claim every finding in result {
+    every minute in finding.from..finding.until { finding.cause == cause_at(track, minute) }
+  }
+
   var found = List<Finding>()
   for minute in spell.from..spell.until {
     invariant (found.last()?.until else spell.from) == minute
@@ -106,6 +111,14 @@ pub fn so_far(track: Track) -> List<Finding> {
 
 // The cause of each minute of danger or silence, and none for any other minute.
 pub fn by_minute(track: Track) -> List<Cause?> {
+  claim result.size == track.samples.size
+  claim every minute, sample in track.samples {
+    (result[minute] is none) == (sample.condition is :safe | :near)
+      and if result[minute] is some(cause) {
+        cause == cause_at(track, minute) and is_borne_out(cause, track, minute)
+      }
+  }
+
   List.filled_by(track.samples.size, minute => {
     if track.samples[minute].condition is :danger | :unknown {
       some(cause_at(track, minute))
