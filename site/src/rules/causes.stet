@@ -101,6 +101,8 @@ pub fn findings(track: Track, spell: Spell) -> List<Finding> {
 }
 
 pub fn blames_pond(track: Track, spell: Spell) -> Bool {
+  claim result == any minute in spell.from..spell.until { is_borne_out(:dry_pond, track, minute) }
+
   findings(track, spell).any(finding => finding.cause == :dry_pond)
 }
 

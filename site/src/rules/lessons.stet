@@ -27,6 +27,12 @@ pub fn is_water_wasted(snapshot: Snapshot, block: Block) -> Bool {
 const ample_margin = 40
 
 fn from_waste(track: Track, water: Int) -> Lesson? {
+  // It goes by the open air, so keeping the buds warm never makes water a waste.
+  claim (result is not none)
+    == (water != 0 and every sample in track.samples {
+      sample.reading is some(known) and known.open >= track.block.stage.limit + 40
+    })
+
   block = track.block
   was_never_needed = track.samples.all(sample => {
     sample.reading is some(reading) and block.stage.margin(reading.open) >= ample_margin
