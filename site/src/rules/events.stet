@@ -1,8 +1,9 @@
 // The night so far as one list to read: switches, radio calls, silences and the pond running dry.
 import ./causes
+import ./clock { Minute }
 import ./estate { Block }
-import ./logbook { Switch }
-import ./replay { Snapshot }
+import ./logbook { Logbook, Switch }
+import ./replay { Snapshot, dry_row_means_empty_pond, replay }
 import ./spells { Spell }
 import ./units { water_text }
 
@@ -93,9 +94,25 @@ const lead_up_minutes = 30
 // until the pond ran dry.
 pub fn behind(snapshot: Snapshot, spell: Spell) -> List<Event> {
   claim every event in result { event.at <= min(snapshot.now, spell.until) }
+
+  // They go back at least 30 minutes.
   claim every event in so_far(snapshot) {
-    if event.block == spell.block and spell.from <= event.at <= spell.until { result.has(event) }
+    if event.block == spell.block and spell.from - 30 <= event.at <= spell.until {
+      result.has(event)
+    }
   }
+
+  // Every valve behind a dry pond is there, and nothing else of another block's ever is.
+  claim every event in so_far(snapshot) {
+    if is_valve_behind(event, snapshot, spell) and event.at <= spell.until { result.has(event) }
+  }
+
+  claim every event in result {
+    event.block is none or event.block == spell.block or is_valve_behind(event, snapshot, spell)
+  }
+
+  // They're in the log's order, and none is repeated.
+  claim result == so_far(snapshot).filter(event => result.has(event))
 
   block = spell.block
   in_force =
@@ -110,6 +127,31 @@ pub fn behind(snapshot: Snapshot, spell: Spell) -> List<Event> {
     is_behind_pond = blames_pond and event.switches_sprinklers() and event.at <= dry_at
     (is_own or is_behind_pond) and event.at <= spell.until
   })
+}
+
+spec fn is_valve_behind(event: Event, snapshot: Snapshot, spell: Spell) -> Bool {
+  block = event.block else return false
+  causes.blames_pond(snapshot.track(spell.block), spell)
+    and block.equipment == :sprinklers
+    and event.kind is not :radio | :sensor
+    and if snapshot.water.ran_dry_at() is some(minute) { event.at <= minute }
+}
+
+// A spell's events stop at its end. That leaves out no valve, since the pond has run dry by the end
+// of any spell that's blamed on it.
+pub proof fn pond_is_dry_by_end(log: Logbook, now: Minute, spell: Spell) {
+  require 0 <= spell.from < spell.until <= now
+  require causes.blames_pond(replay(log, now).track(spell.block), spell)
+  claim replay(log, now).water.ran_dry_at() is some(minute) and minute <= spell.until
+
+  spec snapshot = replay(log, now)
+  prove every minute in 0..now {
+    if snapshot.track(spell.block).samples[minute].activity == :dry {
+      snapshot.water.levels[minute + 1] == 0
+    }
+  } by {
+    dry_row_means_empty_pond(log, now, spell.block, minute)
+  }
 }
 
 fn Event.switches_sprinklers(self) -> Bool {

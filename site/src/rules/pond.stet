@@ -180,6 +180,17 @@ pub proof fn ledger_rises_when_reached(
   prove after == before + share(level_at(full, switches, minute), switches, block, minute)
 }
 
+// A minute that asks for more than is left empties the pond.
+pub proof fn shortage_empties(full: Size, switches: [Switch], now: Minute, minute: Int) {
+  require 0 <= minute < now
+  require water_at(full, switches, now) returns _
+
+  spec levels = water_at(full, switches, now).levels
+  claim if levels[minute] < demand(switches, minute) { levels[minute + 1] == 0 }
+
+  prove levels[minute + 1] == level_at(full, switches, minute + 1)
+}
+
 pub fn Water.ran_dry_at(self) -> Int? {
   claim (result is none) == not @levels.has(0)
   claim if result is some(minute) { @levels.get(minute) == 0 and not @levels[..minute].has(0) }

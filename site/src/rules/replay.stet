@@ -80,6 +80,16 @@ pub proof fn rows_agree_with_pond(log: Logbook, now: Minute, block: Block, minut
   }
 }
 
+// The pond is empty by the end of any minute in which a row says "No water".
+pub proof fn dry_row_means_empty_pond(log: Logbook, now: Minute, block: Block, minute: Int) {
+  require 0 <= minute < now
+  claim if replay(log, now).track(block).samples[minute].activity == :dry {
+    replay(log, now).water.levels[minute + 1] == 0
+  }
+
+  pond.shortage_empties(full_pond, replay(log, now).past.switches, now, minute)
+}
+
 // Sprinklers are shown as running in exactly the minutes that add to their line in the ledger.
 pub proof fn rows_agree_with_ledger(log: Logbook, now: Minute, block: Block, minute: Minute) {
   require minute <= now and minute < night_minutes and block.equipment == :sprinklers
