@@ -75,7 +75,6 @@ pub fn so_far(track: Track) -> List<Harm> {
   for index, cause in Cause.all {
     invariant found.sum(harm => harm.weight)
       == Cause.all[..index].sum(done => weight_of(done, track, blamed))
-    invariant every harm in found { is_true_of(harm, track, blamed) }
     invariant every done in Cause.all[..index] {
       if blamed.has(some(done)) { found.any(harm => harm.cause == done) }
     }

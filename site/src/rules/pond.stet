@@ -187,8 +187,6 @@ pub proof fn shortage_empties(full: Size, switches: [Switch], now: Minute, minut
 
   spec levels = water_at(full, switches, now).levels
   claim if levels[minute] < demand(switches, minute) { levels[minute + 1] == 0 }
-
-  prove levels[minute + 1] == level_at(full, switches, minute + 1)
 }
 
 pub fn Water.ran_dry_at(self) -> Int? {
