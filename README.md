@@ -55,6 +55,10 @@ The brief left these open, so they were decided here:
   minutes, with a silent minute weighed as half a degree. Ties keep the estate's order.
 - In the minute that the pond runs dry, what's left goes to the blocks in the estate's order. A
   block that gets some counts as running for that minute, and one that gets none has "No water".
+- The log's "Pond ran dry" entry is behind a spell only if it's as recent as the block's other events
+  have to be. A spell that begins over 30 minutes later, after its valve was shut, lacks that entry,
+  though it has the cause, the amounts and the valves. The invented night has no such spell.
+- A block's equipment moves to the right on the map when the block gets a route number.
 - Sprinklers that are started with no flow count as having failed.
 - Sorted by temperature or margin, a silent block counts as the coldest.
 - If a block has two readings or two switches in one minute, the one that was filed last holds.
@@ -74,8 +78,11 @@ panic. What's worked out from the snapshot is proved whenever the code returns a
   follows. It has every event up to then, and nothing later. The log is in order of time, and neither
   it nor the events behind a spell go past the clock.
 - **The log.** It has an entry for each switch and radio call, and for the pond running dry. The
-  events behind a spell include all of the log's entries for that block during it. The entries for
-  silent sensors, and which other events are shown behind a spell, are only tested.
+  entries for silent sensors are only tested.
+- **The events behind a spell.** They're the log's own, in its order, with none repeated. They have all
+  of its entries for that block, from 30 minutes before the spell to its end. A dry-pond spell also has
+  every block's sprinkler switches until the pond ran dry, and no spell has anything else of another
+  block's. Going further back for the switch in force, and showing the pond's entry, are only tested.
 - **Silence and danger.** A block's minute is unknown exactly when its sensor hadn't reported in the
   last five. Any other minute is judged by the newest reading, against that block's own limit.
   Neither colder air nor a later growth stage takes a bud out of danger.
@@ -98,6 +105,12 @@ panic. What's worked out from the snapshot is proved whenever the code returns a
 - **The route.** It has exactly the blocks that have been in danger or silent, each with the cold and
   the silence that its own readings and limit give. It's ranked as described above, ties included. No
   block waits behind one that had less cold and no more silence.
+- **A stop's cause.** Every stop names one of its block's causes, and it's the heaviest, with ties
+  settled as described above. The causes' weights add up to just the weight that ranks the block.
+- **Where the water went.** A dry-pond spell has the ledger's amount for each block that drew any, in
+  the order described above, and they add up to the drawdown. No other spell has amounts. Water is
+  marked wasted exactly when the block's open air was known to be at least 4° above its limit
+  throughout. **For tonight** asks the same function, but that it lists each such block is only tested.
 
 ### Where the proofs stop
 
@@ -114,9 +127,9 @@ the views' indexes and arithmetic keep their usual guards.
 
 ## What's only tested
 
-Everything that's drawn or worded is only tested, and so are the cause that a stop names, the
-lessons, the map and the controls. Each panel has its own tests, and three files in site/src go
-through the whole invented night on the page:
+Everything that's drawn or worded is only tested, and so are the lessons, the map and the controls.
+The route numbers are measured in Chromium at three moments, 1440 and 390 pixels wide. Each panel has
+its own tests, and three files in site/src go through the whole invented night on the page:
 
 | | |
 |-|-|
