@@ -19,7 +19,16 @@ pub fn so_far(snapshot: Snapshot) -> List<Lesson> {
   waste + route.plan(snapshot.tracks).flat_map(stop => from_spells(snapshot.track(stop.block)))
 }
 
+// It goes by the open air, so keeping the buds warm never makes water a waste.
+spec fn is_waste(track: Track, water: Int) -> Bool {
+  water != 0 and every sample in track.samples {
+    sample.reading is some(known) and known.open >= track.block.stage.limit + 40
+  }
+}
+
 pub fn is_water_wasted(snapshot: Snapshot, block: Block) -> Bool {
+  claim result == is_waste(snapshot.track(block), snapshot.water.pond.sprinkled_on(block))
+
   from_waste(snapshot.track(block), snapshot.water.pond.sprinkled_on(block)) is not none
 }
 
@@ -27,11 +36,7 @@ pub fn is_water_wasted(snapshot: Snapshot, block: Block) -> Bool {
 const ample_margin = 40
 
 fn from_waste(track: Track, water: Int) -> Lesson? {
-  // It goes by the open air, so keeping the buds warm never makes water a waste.
-  claim (result is not none)
-    == (water != 0 and every sample in track.samples {
-      sample.reading is some(known) and known.open >= track.block.stage.limit + 40
-    })
+  claim (result is not none) == is_waste(track, water)
 
   block = track.block
   was_never_needed = track.samples.all(sample => {
