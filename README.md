@@ -69,6 +69,47 @@ The brief left these open, so they were decided here:
 - The map's cold air is an estimate by height, from the sensors that are reporting. It colors the
   ground, and never decides a block's condition.
 
+## Tonight's plan
+
+The plan says what to run tonight, when, and whether the pond will last. It's made from the open-air
+readings in the whole minutes that have passed, so before 07:00 it covers only the night so far.
+
+**Its limits:** it assumes that tonight repeats last night's shape, only warmer or colder, and it
+counts nothing after 07:00. So a block whose run reads "onward" may need more water than it's given.
+
+These always hold:
+
+- **It never spends more water or portable fans than she has,** and never waters a block for only
+  part of its runs.
+- **Every minute that needs protection is inside one of its block's runs,** silent ones included.
+- **The same moment and settings give the same plan,** using only the readings up to then.
+
+The owner settled these:
+
+- There are three settings. The forecast against last night is −4.0° to +4.0° by halves, and starts
+  at 0. Water at dusk is 0 to 950 whole m³, and starts at 950. Portable fans are 0 to 5, and start at
+  2. Any other value is refused, and the last good one stands. They survive playing, scrubbing and
+  leaving the plan, and change nothing outside it.
+- Tonight's air is each open-air reading plus the forecast. Inversions don't change.
+- A minute needs protection if tonight's air is at or below the block's limit plus 1.0°, or its sensor
+  was silent. Such minutes make runs, and runs under 60 minutes apart join, gap included. A run ends
+  at the first minute outside it, and reads "onward" if that's the clock's minute.
+- A block's stake is weighed as the route is, but on tonight's air. Blocks that have runs are taken by
+  stake, highest first, with ties in the estate's order. The rest are under "Nothing needed".
+- Each gets the first of these that applies:
+  1. Sprinklers, if it has them and the water still left covers all of its runs. Millrace takes
+     1.1 m³/min, Heron Flat 1.2 and Willow 1.3. A later, smaller need may still fit. A sprinkler block
+     that gets no water is told "Keep valve shut".
+  2. Its own fan, if a fan helps.
+  3. A portable fan for the whole night, if one is left and a fan helps.
+  4. Candles, which never run out.
+- A fan warms by half of the minute's inversion, rounded down to a tenth, and not at all if that's
+  under 1.5° or unknown. It helps if it warms any minute of the block's runs. It comes with candles
+  unless tonight's air plus the warming is known to be above the limit in every one of those minutes.
+- The budget gives the water that all sprinkler blocks need, what's planned, what's left, and how far
+  the water at dusk falls short of the need. The need says "at least" while a sprinkler block's run
+  reads "onward".
+
 ## What's proved
 
 These hold for any logbook and any moment. Making a moment's snapshot is proved to finish without a
