@@ -13,6 +13,7 @@
   .dashboard :global(.timeline) { position: sticky; top: 0; z-index: 5; padding: 4px 0; background: var(--night); }
   .dashboard :global(.map) { aspect-ratio: 600 / 508; }
   .dashboard :global(.notebook) { height: 360px; }
+  .dashboard :global(.notebook:has(.plan)) { height: auto; min-height: 360px; }
 }
 
 @media (700px <= width < 1240px) {

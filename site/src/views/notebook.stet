@@ -1,12 +1,13 @@
-// The night's log, and the lessons that it holds for tonight.
+// The night's log, and the lessons and the plan that it holds for tonight.
 import widgets/tabs
 import ../player
 import ../rules/events
 import ../rules/lessons { Lesson }
 import ../selection
 import ./event_list { EventList }
+import ./plan_sheet { PlanSheet }
 
-type Leaf = log | tonight
+type Leaf = log | tonight | plan
 
 pub view Notebook() {
   var leaf = Leaf.log
@@ -24,6 +25,7 @@ pub view Notebook() {
         match item {
           :log => "Radio and log"
           :tonight => "For tonight ({@learned.size})"
+          :plan => "Plan"
         }
       }
     </tabs.Tabs>
@@ -31,6 +33,7 @@ pub view Notebook() {
       match @leaf {
         :log => <EventList events={events.so_far(player.snapshot).reversed()}/>
         :tonight => <Lessons learned={@learned}/>
+        :plan => <PlanSheet/>
       }
     </tabs.Panel>
   </section>

@@ -1,0 +1,77 @@
+// Tonight's plan: the water budget, and a line for each block that needs protection.
+import ../player
+import ../rules/clock { duration_text, night_minutes, time_text }
+import ../rules/plan { Budget, Line }
+import ../rules/runs { Run }
+import ../rules/settings { Settings }
+import ../rules/units { tenths_text, water_text }
+import ../selection
+
+pub view PlanSheet() {
+  live tonight = plan.make(player.snapshot, Settings {})
+
+  <div class="plan">
+    if player.now < night_minutes {
+      <p class="so-far">"This covers only the night so far, to {time_text(player.now)}."</p>
+    }
+    <WaterBudget budget={@tonight.budget}/>
+    <ol>
+      for line in @tonight.lines key line.need.block {
+        <li><LineButton line={line}/></li>
+      }
+    </ol>
+    if not @tonight.nothing_needed.is_empty() {
+      <div class="nothing-needed">
+        <h3>"Nothing needed"</h3>
+        <p>{@tonight.nothing_needed.map(block => block.title).join(", ")}</p>
+      </div>
+    }
+  </div>
+}
+
+view WaterBudget(budget: Budget) {
+  <dl class="budget">
+    <div>
+      <dt>"Needed"</dt>
+      <dd>
+        if budget.may_need_more { <small>"at least "</small> } {water_text(budget.needed)}
+      </dd>
+    </div>
+    <div><dt>"Planned"</dt><dd>{water_text(budget.planned)}</dd></div>
+    <div><dt>"Left"</dt><dd>{water_text(budget.left)}</dd></div>
+    if budget.short > 0 {
+      <div class="short"><dt>"Short"</dt><dd>{water_text(budget.short)}</dd></div>
+    }
+  </dl>
+}
+
+fn run_text(run: Run, now: Int) -> Text {
+  from = time_text(run.from)
+  if run.is_onward(now) { "{from} onward" } else { "{from}–{time_text(run.until)}" }
+}
+
+view LineButton(line: Line) {
+  need = line.need
+
+  <button
+    class="plain plan-line"
+    aria-pressed={selection.block == need.block}
+    on.click={selection.select_block(need.block)}
+  >
+    <b>{need.block.title}</b>
+    <span class="gets gets-{line.gets.name}">
+      {line.gets.label} if line.adds_candles() { " and candles" }
+    </span>
+    <span class="facts">
+      <span>{need.runs.map(run => run_text(run, player.now)).join(", ")}</span>
+      <small>"{tenths_text(need.stake)} °·min"</small>
+      if need.silent_minutes > 0 {
+        <span class="toned is-unknown">"{duration_text(need.silent_minutes)} silent"</span>
+      }
+      if need.block.equipment == :sprinklers {
+        <span class="thirst">{water_text(need.water)}</span>
+      }
+      if line.keeps_valve_shut() { <strong>"Keep valve shut"</strong> }
+    </span>
+  </button>
+}
