@@ -1,4 +1,4 @@
-// Tonight's plan: the water budget, and a line for each block that needs protection.
+// Tonight's plan: its settings, the water budget, and a line for each block that needs protection.
 import ../player
 import ../rules/clock { duration_text, night_minutes, time_text }
 import ../rules/plan { Budget, Line }
@@ -6,11 +6,16 @@ import ../rules/runs { Run }
 import ../rules/settings { Settings }
 import ../rules/units { tenths_text, water_text }
 import ../selection
+import ./plan_settings { PlanSettings }
+
+// They're kept outside the view so that they outlast it, and no other panel can read them.
+var chosen = Settings {}
 
 pub view PlanSheet() {
-  live tonight = plan.make(player.snapshot, Settings {})
+  live tonight = plan.make(player.snapshot, @chosen)
 
   <div class="plan">
+    <PlanSettings chosen={edit @chosen}/>
     if player.now < night_minutes {
       <p class="so-far">"This covers only the night so far, to {time_text(player.now)}."</p>
     }

@@ -1,5 +1,5 @@
-import test_tabs { BrowserTab, css }
-import ../driver { open_at, scrub }
+import test_tabs { BrowserTab, css, wait }
+import ../driver { clock_text, open_at, scrub }
 import ../rules/estate { Block }
 
 with test_tabs
@@ -19,6 +19,15 @@ fn lines(tab: BrowserTab) -> List<Text> {
 fn budget(tab: BrowserTab) -> Text { tab.texts(css(".budget :is(dt, dd)")).join(" ") }
 
 fn nothing_needed(tab: BrowserTab) -> Text { tab.texts(css(".nothing-needed p")).join("") }
+
+const forecast = "Forecast against last night"
+const water = "Water at dusk, m³"
+const fans = "Portable fans"
+
+fn enter_water(tab: BrowserTab, typed: Str) {
+  tab.type(water, typed)
+  tab.press("enter")
+}
 
 const whole_night: List<Text> = [
   "Millrace | Sprinklers | 00:50–06:50 | 500.5 °·min | 396.0 m³",
@@ -40,6 +49,96 @@ test "the whole night's plan fits in a full pond (case 1)" {
   expect lines(tab) == whole_night
   expect tab.is_visible("Nothing needed") and nothing_needed(tab) == "Ridge, Willow, The Sink"
   expect tab.count(css(".so-far")) == 0
+}
+
+test "a cubic meter too little costs Heron Flat all of its water (case 2)" {
+  tab = open_plan(7, 0)
+  enter_water(tab, "774")
+  expect budget(tab) == "Needed 774.0 m³ Planned 774.0 m³ Left 0.0 m³" and lines(tab) == whole_night
+
+  enter_water(tab, "773")
+  var expected = whole_night
+  expected[1] = "Heron Flat | Portable fan | 01:30–06:45 | 383.0 °·min | 378.0 m³ | Keep valve shut"
+  expected[9] = "Chapel | Candles | 03:40–06:35 | 33.5 °·min"
+  short_budget = "Needed 774.0 m³ Planned 396.0 m³ Left 377.0 m³ Short 1.0 m³"
+  expect budget(tab) == short_budget and lines(tab) == expected
+
+  for refused in ["951", "−1", "-1", "77.5", ""] {
+    enter_water(tab, refused)
+    expect budget(tab) == short_budget and lines(tab) == expected and tab.value(water) == "773"
+    expect tab.is_visible("Water at dusk is a whole number from 0 to 950. It's still 773 m³.")
+  }
+
+  enter_water(tab, "0")
+  expect budget(tab) == "Needed 774.0 m³ Planned 0.0 m³ Left 0.0 m³ Short 774.0 m³"
+  expect tab.count(css(".refusal")) == 0
+}
+
+test "a refused entry leaves nothing behind, though it's typed key by key as the night plays" {
+  tab = open_plan(3, 0)
+  enter_water(tab, "773")
+  tab.click("Play")
+  tab.type(water, "")
+  for key in ["7", "7", ".", "5"] {
+    tab.press(key)
+    wait(200ms)
+  }
+
+  expect tab.value(water) == "77.5"
+  tab.click("Pause")
+  expect tab.value(water) == "773"
+}
+
+// All the words of the other panels.
+fn outside_plan(tab: BrowserTab) -> List<Text> {
+  tab.texts(css(".top-bar, .panel:not(.notebook), [role=tab]"))
+}
+
+test "a smaller need still fits, and the settings change nothing outside the plan (case 3)" {
+  tab = open_plan(7, 0)
+  before = outside_plan(tab)
+  enter_water(tab, "390")
+  tab.type(fans, "0")
+  var expected = whole_night
+  expected[0] = "Millrace | Candles | 00:50–06:50 | 500.5 °·min | 396.0 m³ | Keep valve shut"
+  expected[7] = "Fox Gully | Candles | 02:25–06:45 | 107.5 °·min | 3 h 35 silent"
+  expected[9] = "Chapel | Candles | 03:40–06:35 | 33.5 °·min"
+  expect lines(tab) == expected
+  expect budget(tab) == "Needed 774.0 m³ Planned 378.0 m³ Left 12.0 m³ Short 384.0 m³"
+  expect tab.texts(css(".ledger .total dd")) == ["950.0"]
+
+  tab.type(forecast, "−4.0°")
+  expect outside_plan(tab) == before
+}
+
+test "a night two degrees colder outlasts the pond (case 4)" {
+  tab = open_plan(7, 0)
+  tab.type(forecast, "−2.0°")
+  expect budget(tab) == "Needed at least 1016.5 m³ Planned 500.5 m³ Left 449.5 m³ Short 66.5 m³"
+  shown = lines(tab)
+  expect shown[..3] == [
+    "Millrace | Sprinklers | 23:25 onward | 1190.0 °·min | 500.5 m³",
+    "Heron Flat | Portable fan and candles | 23:50 onward | 1013.0 °·min | 516.0 m³ | Keep valve shut",
+    "Walnut | Fan and candles | 23:45 onward | 977.5 °·min",
+  ]
+  for (start, stake) in [
+    ("Chapel | Portable fan and candles |", "375.0"),
+    ("Fox Gully | Candles |", "188.5"),
+  ] {
+    expect shown.any(line => line.starts_with(start) and line.contains("| {stake} °·min"))
+  }
+
+  expect shown.last() == "Ridge | Candles | 04:55–06:25 | 0.0 °·min"
+}
+
+test "a night four degrees warmer still protects the silent blocks (case 5)" {
+  tab = open_plan(7, 0)
+  tab.type(forecast, "+4.0°")
+  expect lines(tab) == [
+    "Fox Gully | Candles | 03:10–06:45 | 107.5 °·min | 3 h 35 silent",
+    "Orchard | Candles | 22:30–22:50 | 10.0 °·min | 20 min silent",
+    "Millrace | Sprinklers | 06:10–06:15 | 0.0 °·min | 5.5 m³",
+  ]
 }
 
 test "scrubbed back, it covers only the night so far (case 6)" {
@@ -75,4 +174,30 @@ test "selecting a line selects its block" {
   tab.click(css(".plan-line b", text: "Chapel"))
   expect tab.texts(css("tr.chosen .name b")) == ["A2"]
   expect tab.texts(css(".plan-line[aria-pressed=true] b")) == ["Chapel"]
+}
+
+test "the forecast and the fans offer just the values that are allowed" {
+  tab = open_plan(7, 0)
+  expect [forecast, water, fans].map(field => tab.value(field)) == ["0", "950", "2"]
+  expect tab.texts(css(".settings label:first-child option")).join(" ")
+    == "−4.0° −3.5° −3.0° −2.5° −2.0° −1.5° −1.0° −0.5° 0.0° "
+      + "+0.5° +1.0° +1.5° +2.0° +2.5° +3.0° +3.5° +4.0°"
+  expect tab.texts(css(".settings label:last-child option")).join(" ") == "0 1 2 3 4 5"
+}
+
+test "the settings survive playing, scrubbing and leaving the plan" {
+  tab = open_plan(7, 0)
+  tab.type(forecast, "−1.5°")
+  tab.type(fans, "5")
+  enter_water(tab, "500")
+  at_dawn = (budget(tab), lines(tab))
+
+  scrub(tab, 21, 0)
+  tab.click("Radio and log")
+  scrub(tab, 6, 55)
+  tab.click("Plan")
+  tab.click("Play")
+  wait(1s)
+  expect clock_text(tab) == "07:00" and (budget(tab), lines(tab)) == at_dawn
+  expect [forecast, water, fans].map(field => tab.value(field)) == ["-15", "500", "5"]
 }
