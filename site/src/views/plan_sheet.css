@@ -1,10 +1,11 @@
 .plan { display: grid; grid-template-columns: minmax(0, 1fr); gap: 6px; padding-top: 6px; font-size: 12px; line-height: 1.35; }
-.so-far { color: var(--lantern); }
+.plan .so-far { padding: 0 2px; color: var(--lantern); }
 
-.budget { display: flex; flex-wrap: wrap; justify-content: space-between; gap: 2px 8px; }
-.budget div { display: block; }
+.plan .budget { display: flex; flex-wrap: wrap; justify-content: space-between; gap: 0 6px; padding: 0 2px; }
+.budget div { display: block; flex: 1 1 min-content; max-width: max-content; }
 .budget dt { font-size: 11px; color: var(--muted-foreground); }
-.budget dd { font-weight: 600; white-space: nowrap; color: var(--water); }
+.budget dd { font-weight: 600; color: var(--water); }
+.budget dd span { display: inline-block; white-space: nowrap; }
 .budget .short :is(dt, dd) { color: var(--cold); }
 
 li { margin: 0; border-top: 1px solid var(--faint-rule); }

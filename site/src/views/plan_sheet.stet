@@ -36,18 +36,20 @@ pub view PlanSheet() {
 
 view WaterBudget(budget: Budget) {
   <dl class="budget">
-    <div>
-      <dt>"Needed"</dt>
-      <dd>
-        if budget.may_need_more { <small>"at least "</small> } {water_text(budget.needed)}
-      </dd>
-    </div>
-    <div><dt>"Planned"</dt><dd>{water_text(budget.planned)}</dd></div>
-    <div><dt>"Left"</dt><dd>{water_text(budget.left)}</dd></div>
-    if budget.short > 0 {
-      <div class="short"><dt>"Short"</dt><dd>{water_text(budget.short)}</dd></div>
-    }
+    <Amount label="Needed" water={budget.needed} may_be_more={budget.may_need_more}/>
+    <Amount label="Planned" water={budget.planned}/>
+    <Amount label="Left" water={budget.left}/>
+    if budget.short > 0 { <Amount class="short" label="Short" water={budget.short}/> }
   </dl>
+}
+
+view Amount(label: Str, water: Int, may_be_more: Bool = false, ...div) {
+  <div ...>
+    <dt>{label}</dt>
+    <dd>
+      if may_be_more { "at least " } <span>{water_text(water)}</span>
+    </dd>
+  </div>
 }
 
 fn run_text(run: Run, now: Int) -> Text {

@@ -201,3 +201,33 @@ test "the settings survive playing, scrubbing and leaving the plan" {
   expect clock_text(tab) == "07:00" and (budget(tab), lines(tab)) == at_dawn
   expect [forecast, water, fans].map(field => tab.value(field)) == ["-15", "500", "5"]
 }
+
+test "nothing in the plan or its tab runs past the panel's edge, at any width" {
+  set_time_limit(120s)
+  tab = open_plan(6, 59)
+  tab.type(forecast, "−4.0°")
+  enter_water(tab, "951")
+  for width in [320, 390, 700, 1240, 1400, 1920] {
+    tab.resize(width, 900)
+    panel = tab.bounding_box(css(".notebook [role=tabpanel]"))
+    parts = tab.bounding_boxes(css(".notebook :is(button, select, input, span, small, p, dd)"))
+    cut_off = parts.count(part => part.x + part.width > panel.x + panel.width + 0.5)
+    expect not parts.is_empty() and (width, cut_off) == (width, 0)
+    expect not tab.overflows_horizontally(css("html"))
+    expect not tab.overflows_horizontally(css(".notebook [role=tabpanel]"))
+  }
+}
+
+test "on a phone, she can drag along the timeline with the plan in sight" {
+  set_time_limit(120s)
+  tab = open_plan(7, 0)
+  tab.resize(390, 800)
+  tab.focus(fans)
+  sky = tab.bounding_box(css(".sky"))
+  tab.point_at(css(".sky"), sky.width * 0.9, 20.0)
+  tab.pointer_down()
+  tab.point_at(css(".sky"), sky.width * 0.6, 20.0)
+  tab.pointer_up()
+  expect tab.is_visible("This covers only the night so far, to 03:00.")
+  expect 0.0 <= tab.bounding_box(css(".sky")).y < tab.bounding_box(css(".budget")).y < 780.0
+}
