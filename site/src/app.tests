@@ -168,6 +168,16 @@ test "the guide gives each stage's limit" {
   expect tab.is_visible("Back 15 minutes")
 }
 
+test "the guide explains the plan, and gives its limits" {
+  tab = open_tab("/")
+  tab.click("Guide")
+  expect tab.is_visible("Planning tonight")
+  expect tab.has_text(
+    css(".about-plan"),
+    "repeats last night's shape, and counts nothing after 07:00",
+  )
+}
+
 // All the words on the page, and the drawings that change with the clock.
 fn everything_shown(tab: BrowserTab) -> List<Text?> {
   drawings = [".layer.is-near", ".tank path", ".chart path.buds", ".frost-line", ".trail"]

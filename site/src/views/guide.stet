@@ -19,6 +19,7 @@ pub view Guide(children: view(), on.close) {
             <div><dt>{stage.label}</dt> <dd>{degrees_text(stage.limit)}</dd></div>
           }
         </dl>
+        <PlanTerms/>
       </div>
       <div>
         <h3>"Keys"</h3>
@@ -55,4 +56,39 @@ view Terms() {
   </p>
   <p>"Select a red or striped stretch in a block's row to see the events behind it."</p>
   <p class="muted">"The estate, the limits and the night are all invented."</p>
+}
+
+view PlanTerms() {
+  <section class="about-plan">
+    <h3>"Planning tonight"</h3>
+    <p>
+      "The "
+      <b>"Plan"</b>
+      " tab takes the open-air readings up to the clock, and adds your forecast. "
+      "It assumes that tonight repeats last night's shape, and counts nothing after 07:00."
+    </p>
+    <p>
+      "A block needs protection when that air is at or below its limit plus 1.0°, or its sensor was "
+      "silent. Such minutes make "
+      <b>"runs"</b>
+      ", which join if they're under an hour apart. One that "
+      "reads “onward” hadn't ended by the clock, so it may need more water than is shown."
+    </p>
+    <p>
+      "Blocks are served by "
+      <b>"stake"</b>
+      ", in °·min: degrees below the limit × minutes, with silence "
+      "weighed as 0.5°. Each gets its sprinklers if the water that's left covers all of its runs. Otherwise "
+      "it gets its own fan or a portable one, if a fan helps, or else candles. Wet buds that lose "
+      "their water end up colder than dry ones, so a block that can't have it all keeps its valve shut."
+    </p>
+    <p>
+      "A fan warms by half of the inversion, if that's at least 1.5°. It comes with candles unless "
+      "it's known to keep the air above the limit throughout the runs."
+    </p>
+    <p>
+      "The budget has the water that all the sprinkler blocks need, what's planned and what's left. "
+      <b>"Short"</b> " is how far the water at dusk falls below the need."
+    </p>
+  </section>
 }

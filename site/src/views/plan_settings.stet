@@ -15,7 +15,9 @@ pub view PlanSettings(edit chosen: Settings) {
     <label>
       "Forecast against last night"
       <select value={edit @chosen.forecast}>
-        for tenths in -40..=40 by 5 { <option value="{tenths}">{difference_text(tenths)}</option> }
+        for tenths in -40..=40 by 5 {
+          <option value="{tenths}">{difference_text(tenths)}</option>
+        }
       </select>
     </label>
     <label>
