@@ -1,5 +1,6 @@
 import test_tabs { BrowserTab, css, wait }
 import ../driver { clock_text, open_at, scrub }
+import ../plan_driver { budget, enter_water, fans, forecast, lines, nothing_needed, water }
 import ../rules/estate { Block }
 
 with test_tabs
@@ -8,25 +9,6 @@ fn open_plan(hour: Int, minute: Int) -> BrowserTab {
   tab = open_at(hour, minute)
   tab.click("Plan")
   tab
-}
-
-fn lines(tab: BrowserTab) -> List<Text> {
-  List.filled_by(tab.count(css(".plan-line")), index => {
-    tab.texts(css(".plan li:nth-child({index + 1}) :is(b, .gets, .facts > *)")).join(" | ")
-  })
-}
-
-fn budget(tab: BrowserTab) -> Text { tab.texts(css(".budget :is(dt, dd)")).join(" ") }
-
-fn nothing_needed(tab: BrowserTab) -> Text { tab.texts(css(".nothing-needed p")).join("") }
-
-const forecast = "Forecast against last night"
-const water = "Water at dusk, m³"
-const fans = "Portable fans"
-
-fn enter_water(tab: BrowserTab, typed: Str) {
-  tab.type(water, typed)
-  tab.press("enter")
 }
 
 const whole_night: List<Text> = [
