@@ -9,8 +9,8 @@ import ./track { Track }
 // `dose` is the cold that was measured below the limit, in tenths of a degree-minute.
 pub data Stop { key block: Block, dose: Int, silent_minutes: Int }
 
-// A silent block may have been freezing. So on the route, and nowhere else, each silent minute
-// weighs as much as one spent half a degree below the limit.
+// A silent block may have been freezing. So on the route and in the plan's stakes, each silent
+// minute weighs as much as one spent half a degree below the limit.
 pub const silent_minute_weight = 5
 
 pub fn Stop.urgency(self) -> Int {
