@@ -1,7 +1,10 @@
 // Tonight's plan, which shares out the water and the portable fans, highest stake first.
+import ./clock { Minute }
 import ./estate { Block }
+import ./logbook { Logbook }
 import ./needs { Need }
-import ./replay { Snapshot }
+import ./replay { Snapshot, replay }
+import ./sensors { covers }
 import ./settings { Settings }
 
 pub table Protection | label: Str {
@@ -25,8 +28,46 @@ pub data Budget { needed: Int, planned: Int, left: Int, short: Int, may_need_mor
 pub data Plan { lines: List<Line>, nothing_needed: List<Block>, budget: Budget }
 
 pub fn make(snapshot: Snapshot, settings: Settings) -> Plan {
+  spec dusk_water = settings.dusk_water * 10
+
+  // It never spends what she doesn't have. A watered block is charged for all of its runs.
+  claim 0 <= water_given(result.lines) <= dusk_water
+  claim fans_given(result.lines) <= settings.portable_fans
+
+  // The blocks that have runs have lines, with their own needs, and the others need nothing.
+  claim every line in result.lines {
+    not line.need.runs.is_empty()
+      and snapshot.tracks.any(track => line.need == needs.of(track, settings.forecast))
+  }
+
+  claim every track in snapshot.tracks {
+    needs.of(track, settings.forecast).runs.is_empty()
+      or result.lines.any(line => line.need == needs.of(track, settings.forecast))
+  }
+
+  claim result.nothing_needed
+    == snapshot.tracks
+      .map(track => needs.of(track, settings.forecast))
+      .filter(need => need.runs.is_empty())
+      .map(need => need.block)
+
+  claim if snapshot.tracks.map(track => track.block) == Block.all {
+    is_ranked(result.lines.map(line => line.need))
+  }
+
+  claim is_served_in_turn(result.lines, dusk_water, settings.portable_fans)
+
+  claim result.budget.needed == result.lines.sum(line => line.need.water)
+  claim result.budget.planned == water_given(result.lines)
+  claim result.budget.planned + result.budget.left == dusk_water
+  claim result.budget.short == max(0, result.budget.needed - dusk_water)
+  claim result.budget.may_need_more == any line in result.lines {
+    line.need.block.equipment == :sprinklers
+      and line.need.runs.any(run => run.until == snapshot.now)
+  }
+
   all_needs = snapshot.tracks.map(track => needs.of(track, settings.forecast))
-  ranked = all_needs.filter(need => not need.runs.is_empty()).sorted_by(need => -need.stake)
+  ranked = by_stake(all_needs)
   water = settings.dusk_water * 10
   lines = share_out(ranked, water, settings.portable_fans)
   Plan {
@@ -36,9 +77,25 @@ pub fn make(snapshot: Snapshot, settings: Settings) -> Plan {
   }
 }
 
+fn by_stake(all_needs: [Need]) -> List<Need> {
+  claim is_permutation(result, all_needs.filter(need => not need.runs.is_empty()))
+  claim if all_needs.map(need => need.block) == Block.all { is_ranked(result) }
+
+  all_needs.filter(need => not need.runs.is_empty()).sorted_by(need => -need.stake)
+}
+
 fn share_out(ranked: [Need], water: Int, portable_fans: Int) -> List<Line> {
+  proved require water >= 0 and portable_fans >= 0
+  claim result.map(line => line.need) == ranked
+  claim water_given(result) <= water and fans_given(result) <= portable_fans
+  claim is_served_in_turn(result, water, portable_fans)
+
   var lines = List<Line>(), water_left = water, fans_left = portable_fans
   for need in ranked {
+    invariant water_left == water - water_given(lines)
+    invariant fans_left == portable_fans - fans_given(lines)
+    invariant is_served_in_turn(lines, water, portable_fans)
+
     gets = choose(need, water_left, fans_left)
     if gets == :sprinklers { water_left -= need.water }
     if gets == :portable_fan { fans_left -= 1 }
@@ -67,5 +124,42 @@ fn budget_for(lines: [Line], water: Int, now: Int) -> Budget {
     may_need_more: lines.any(line => {
       line.need.block.equipment == :sprinklers and line.need.runs.any(run => run.is_onward(now))
     }),
+  }
+}
+
+spec fn water_given(lines: [Line]) -> Int {
+  lines.sum(line => if line.gets == :sprinklers { line.need.water } else { 0 })
+}
+
+spec fn fans_given(lines: [Line]) -> Int { lines.count(line => line.gets == :portable_fan) }
+
+// The highest stake is first, ties keep the estate's order, and so no block is there twice.
+spec fn is_ranked(ranked: [Need]) -> Bool {
+  every later in 0..ranked.size {
+    every earlier in 0..later { goes_before(ranked[earlier], ranked[later]) }
+  }
+}
+
+spec fn goes_before(need: Need, other: Need) -> Bool {
+  need.stake > other.stake or (need.stake == other.stake and Int(need.block) < Int(other.block))
+}
+
+// Each block gets the first thing that applies, out of what the lines above it have left.
+spec fn is_served_in_turn(lines: [Line], water: Int, fans: Int) -> Bool {
+  every index, line in lines {
+    line.gets == first_that_applies(
+      line.need,
+      water - water_given(lines[..index]),
+      fans - fans_given(lines[..index]),
+    )
+  }
+}
+
+spec fn first_that_applies(need: Need, water_left: Int, fans_left: Int) -> Protection {
+  match need.block.equipment {
+    :sprinklers if water_left >= need.water => :sprinklers
+    :fan if need.does_fan_help => :fan
+    _ if fans_left >= 1 and need.does_fan_help => :portable_fan
+    else => :candles
   }
 }
