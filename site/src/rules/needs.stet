@@ -85,7 +85,7 @@ pub fn of(track: Track, forecast: Forecast) -> Need {
 // The claims use these, which share no arithmetic with the code above.
 spec fn heard_at(minute: Int, track: Track) -> Reading? { track.samples.get(minute)?.reading }
 
-spec fn is_needed_at(minute: Int, track: Track, forecast: Int) -> Bool {
+pub spec fn is_needed_at(minute: Int, track: Track, forecast: Int) -> Bool {
   heard = heard_at(minute, track) else return true
   heard.open + forecast <= track.block.stage.limit + 10
 }

@@ -163,3 +163,67 @@ spec fn first_that_applies(need: Need, water_left: Int, fans_left: Int) -> Prote
     else => :candles
   }
 }
+
+// The whole way from the logbook to the plan: a minute that was silent, or that would be within a
+// degree of the limit or colder, is inside a run on its block's line.
+pub proof fn leaves_no_minute_out(
+  log: Logbook,
+  now: Minute,
+  settings: Settings,
+  block: Block,
+  minute: Int,
+) {
+  require 0 <= minute < now
+  require make(replay(log, now), settings) returns _
+
+  spec heard = replay(log, now).past.readings.last_where(reading => covers(reading, block, minute))
+  spec is_known_mild =
+    heard is some(reading) and reading.open + settings.forecast > block.stage.limit + 10
+  claim is_known_mild or any line in make(replay(log, now), settings).lines {
+    line.need.block == block and line.need.runs.any(run => run.from <= minute < run.until)
+  }
+
+  spec track = replay(log, now).track(block)
+  prove track.block == block and track.now() == now and track.samples[minute].reading == heard
+  line_covers_minute(replay(log, now), settings, Int(block), minute)
+}
+
+proof fn line_covers_minute(snapshot: Snapshot, settings: Settings, index: Int, minute: Int) {
+  require 0 <= index < snapshot.tracks.size and 0 <= minute < snapshot.now
+  require make(snapshot, settings) returns _
+
+  spec track = snapshot.tracks[index]
+  claim if needs.is_needed_at(minute, track, settings.forecast) {
+    any line in make(snapshot, settings).lines {
+      line.need.block == track.block and line.need.runs.any(run => run.from <= minute < run.until)
+    }
+  }
+}
+
+// A block either has a line or is said to need nothing, and never both.
+pub proof fn accounts_for_every_block(log: Logbook, now: Minute, settings: Settings, block: Block) {
+  require make(replay(log, now), settings) returns _
+
+  spec tonight = make(replay(log, now), settings)
+  claim tonight.nothing_needed.has(block) != tonight.lines.any(line => line.need.block == block)
+
+  lists_block_once(replay(log, now), settings, block)
+}
+
+proof fn lists_block_once(snapshot: Snapshot, settings: Settings, block: Block) {
+  require snapshot.tracks.map(track => track.block) == Block.all
+  require make(snapshot, settings) returns _
+
+  spec tonight = make(snapshot, settings)
+  spec has_runs = not needs.of(snapshot.tracks[Int(block)], settings.forecast).runs.is_empty()
+  claim tonight.lines.any(line => line.need.block == block) == has_runs
+  claim tonight.nothing_needed.has(block) == not has_runs
+}
+
+// Two nights that are the same up to a moment give the same plan at it, whatever follows.
+pub proof fn uses_only_the_past(one: Logbook, other: Logbook, now: Minute, settings: Settings) {
+  require one.readings.filter(r => r.at <= now) == other.readings.filter(r => r.at <= now)
+  require one.switches.filter(s => s.at <= now) == other.switches.filter(s => s.at <= now)
+  require one.notes.filter(n => n.at <= now) == other.notes.filter(n => n.at <= now)
+  claim make(replay(one, now), settings) == make(replay(other, now), settings)
+}
