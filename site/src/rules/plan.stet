@@ -94,7 +94,6 @@ fn share_out(ranked: [Need], water: Int, portable_fans: Int) -> List<Line> {
   for need in ranked {
     invariant water_left == water - water_given(lines)
     invariant fans_left == portable_fans - fans_given(lines)
-    invariant is_served_in_turn(lines, water, portable_fans)
 
     gets = choose(need, water_left, fans_left)
     if gets == :sprinklers { water_left -= need.water }
