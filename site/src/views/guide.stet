@@ -77,10 +77,10 @@ view PlanTerms() {
     <p>
       "Blocks are served by "
       <b>"stake"</b>
-      ", in °·min: degrees below the limit × minutes, with silence "
-      "weighed as 0.5°. Each gets its sprinklers if the water that's left covers all of its runs. Otherwise "
-      "it gets its own fan or a portable one, if a fan helps, or else candles. Wet buds that lose "
-      "their water end up colder than dry ones, so a block that can't have it all keeps its valve shut."
+      ", in °·min: degrees below the limit × minutes, with silence weighed as 0.5°. Each gets its "
+      "sprinklers if the water that's left covers all of its runs. Otherwise it gets its own fan "
+      "or a portable one, if a fan helps, or else candles. Wet buds that lose their water end up "
+      "colder than dry ones, so a block that can't have it all keeps its valve shut."
     </p>
     <p>
       "A fan warms by half of the inversion, if that's at least 1.5°. It comes with candles unless "
