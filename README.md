@@ -17,7 +17,8 @@ tried only in Chromium.
 The page opens paused at 04:45. Press **From dusk** to watch the whole night, or drag along the
 timeline, which pauses it. Select a block in the rows, on the map or in the route to see its chart.
 Select a red or striped stretch in its row to see the causes and the events behind it. The **For
-tonight** tab lists the lessons so far, and `?` opens a guide to the terms and the keys.
+tonight** tab lists the lessons so far, and the **Plan** tab beside it says what to run tonight and
+whether the pond will last. `?` opens a guide to the terms, the plan and the keys.
 
 ## The rules that it keeps
 
@@ -110,6 +111,15 @@ The owner settled these:
   the water at dusk falls short of the need. The need says "at least" while a sprinkler block's run
   reads "onward".
 
+The ticket left these open, so they were decided here:
+
+- The forecast and the fans are picked from lists. The water is typed, and counts once she presses
+  Enter or leaves the field, so that typing 951 doesn't leave 95 behind. "774.0" is a whole number. A
+  refused entry gives way to the last good one, with a sentence that says why.
+- The settings go back to their starting values when the page is reloaded.
+- The gap inside a joined run counts for everything: it's watered, and a fan is judged on it too.
+- A sprinkler block that's under "Nothing needed" has no line, so it isn't told "Keep valve shut".
+
 ## What's proved
 
 These hold for any logbook and any moment. Making a moment's snapshot is proved to finish without a
@@ -152,6 +162,17 @@ panic. What's worked out from the snapshot is proved whenever the code returns a
   the order described above, and they add up to the drawdown. No other spell has amounts. Water is
   marked wasted exactly when the block's open air was known to be at least 4° above its limit
   throughout. **For tonight** asks the same function, but that it lists each such block is only tested.
+- **A block's need tonight.** Its runs have every minute that needs protection, begin and end with such
+  minutes, and join just when they're under 60 minutes apart. Its stake, its silent time, the water for
+  all of its runs, whether a fan helps and whether one is enough are what its readings and the
+  forecast give.
+- **The plan,** for any settings. Each block has one line or else needs nothing, and has a line if any
+  minute needs protection. The lines are ranked as described above, ties included, and each gets the
+  first thing that applies, out of what those above it have left. The plan never spends more water or
+  portable fans than she has, and a watered block is charged for all of its runs. The budget's four
+  amounts and its "at least" follow from the lines. Two nights that are the same up to a moment give
+  the same plan. Which lines say "and candles", "Keep valve shut" or "onward" is only tested, and so
+  is reading and keeping the settings.
 
 ### Where the proofs stop
 
@@ -170,18 +191,20 @@ the views' indexes and arithmetic keep their usual guards.
 
 Everything that's drawn or worded is only tested, and so are the lessons, the map and the controls.
 The route numbers are measured in Chromium at three moments, 1440 and 390 pixels wide. Each panel has
-its own tests, and three files in site/src go through the whole invented night on the page:
+its own tests, and four files in site/src go through the whole invented night on the page:
 
 | | |
 |-|-|
 | figures.tests | The rows, the blocks' colors, the route and the pond agree with a plain model. |
 | hindsight.tests | The log, the lessons, the timeline, and each spell's explanation and chart have all that has happened by the clock, and nothing later. |
 | journeys.tests | A moment that's played, wound back, stepped or skipped to looks as it does in a new tab, with a spell picked, the rows sorted, and the log or the lessons open. This compares words, drawings and colors, and at six moments the lengths of bars. |
+| planning.tests | The plan's lines and budget agree with a plain model, at about 60 moments that are played or scrubbed to, and with every forecast. |
 
-They don't draw all 601 minutes. The first two take the minutes around each change, and others spread
-over the night, and the third compares about 60 moments. They share a handwritten list of the night's
-spells in mishaps.tests, which has to change if the story does. The tests' temperatures come from the
-invented readings, and the weather model isn't checked against real frost.
+They don't draw all 601 minutes. The first two take the minutes around each change, and others
+spread over the night, and the third compares about 60 moments. Those three share a handwritten list
+of the night's spells in mishaps.tests, which has to change if the story does. The tests'
+temperatures come from the invented readings, and the weather model isn't checked against real
+frost.
 
 ## The code
 
@@ -189,12 +212,14 @@ It's all in site/src.
 
 | | |
 |-|-|
-| rules/ | The rules and their claims, with no vars or views. Start at replay.stet. totals.stet has only claims. |
+| rules/ | The rules and their claims, with no vars or views. Start at replay.stet, or at plan.stet for the plan. totals.stet has only claims. |
 | story/ | The land, the weather and the script, which invent the night when the page is built. |
 | map/ | Contour tracing, and the estimate of the air between the sensors. |
 | player.stet, selection.stet | The clock, and what's selected. Views see only the present snapshot. |
 | views/ | The panels, with their styles and page tests. |
 
-It uses Stet's look, icons, data table, zoomable, tabs, dialog, tooltips and shortcuts. It leaves out
-extra/panes, since the panels have to regroup on a tablet and a phone, which a CSS grid does, and
-gain little from being resized. Stet has no part for charts, so those are plain SVG.
+It uses Stet's look, icons, data table, zoomable, tabs, dialog, tooltips and shortcuts. It leaves
+out extra/panes, since the panels have to regroup on a tablet and a phone, which a CSS grid does,
+and gain little from being resized. The plan's lines are a list of buttons, as the route's are, and
+not a data table: their order is the plan, so they mustn't be sorted, and their panel is too narrow
+for columns. Stet has no part for charts, so those are plain SVG.
