@@ -18,7 +18,8 @@ The page opens paused at 04:45. Press **From dusk** to watch the whole night, or
 timeline, which pauses it. Select a block in the rows, on the map or in the route to see its chart.
 Select a red or striped stretch in its row to see the causes and the events behind it. The **For
 tonight** tab lists the lessons so far, and the **Plan** tab beside it says what to run tonight and
-whether the pond will last. `?` opens a guide to the terms, the plan and the keys.
+whether the pond will last. The switch under the map goes from **Now** to **Lowest**, which shows
+which blocks were frosted. `?` opens a guide to the terms, the map, the plan and the keys.
 
 ## The rules that it keeps
 
@@ -69,6 +70,32 @@ The brief left these open, so they were decided here:
   be at least 4° above the block's limit throughout.
 - The map's cold air is an estimate by height, from the sensors that are reporting. It colors the
   ground, and never decides a block's condition.
+
+## The map's lowest temperatures
+
+Under **Lowest**, each block on the map shows the lowest reading at its buds from dusk through the
+clock's minute, and is colored by that reading against its own limit. Pointing at the block gives
+the time too, and a screen reader gets that with its name and condition. A tie goes to the earliest
+reading. One that was replaced by another in the same minute doesn't count.
+
+The cold air, the equipment, the pond and the route still follow the clock. The choice survives
+playing, scrubbing and selecting, and a reload goes back to **Now**.
+
+These always hold:
+
+- **A block's lowest never rises** as the clock runs forward, and once it shows danger, it does so for
+  the rest of the night.
+- **The switch changes nothing outside the map.**
+
+**For the owner to confirm:** the ticket colors a block by its lowest reading alone, but silence is
+never safe, and the buds may have been colder while nobody was listening. So from a block's first
+silent minute, for the rest of the night:
+
+- Where its reading would make it safe, it's unknown instead, as Orchard is at 23:00. It still shows
+  that reading, or "?" if it has none.
+- Near and danger keep their colors, as the ticket says.
+- Whatever its color, it's striped, and pointing at it says how long it was silent. So at 07:00 Fox
+  Gully is a striped amber, with "Lowest −1.8° at 03:05, but silent for 3 h 35".
 
 ## Tonight's plan
 
