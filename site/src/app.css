@@ -1,17 +1,20 @@
-.dashboard { display: flex; flex-direction: column; gap: 8px; min-height: 100dvh; padding: 10px 12px; background: var(--night); }
+.dashboard { --switch-line: 28px; display: flex; flex-direction: column; gap: 8px; min-height: 100dvh; padding: 10px 12px; background: var(--night); }
 .upper, .lower { display: grid; gap: 8px; }
 
 /* On a wide screen the two rows fill the window, and long lists scroll inside their panels. */
 @media (width >= 1240px) {
   .dashboard { --map-width: max(400px, 31%); }
-  .upper { min-height: 25vw; grid-template-columns: var(--map-width) minmax(0, 1fr) max(132px, 9%); }
+  .upper { min-height: calc(25vw + var(--switch-line)); grid-template-columns: var(--map-width) minmax(0, 1fr) max(132px, 9%); }
   .lower { flex: 1 0 270px; grid-template: minmax(0, 1fr) / var(--map-width) minmax(0, 1fr) 21%; contain: size; }
 }
 
 /* On a narrower one the page scrolls, so the scrubber stays at the top. */
 @media (width < 1240px) {
   .dashboard :global(.timeline) { position: sticky; top: 0; z-index: 5; padding: 4px 0; background: var(--night); }
-  .dashboard :global(.map) { aspect-ratio: 600 / 508; }
+
+  /* The map's switch is as tall at any width, so its line is added outside the ratio. */
+  .dashboard :global(.map) { box-sizing: content-box; aspect-ratio: 600 / 508; padding-bottom: var(--switch-line); }
+  .dashboard :global(.map footer) { margin-bottom: calc(-1 * var(--switch-line)); }
   .dashboard :global(.notebook) { height: 360px; }
   .dashboard :global(.notebook:has(.plan)) { height: auto; min-height: 360px; }
 }

@@ -1,11 +1,11 @@
 .map { --motion: paused; gap: 0; padding: 0; }
 @media (prefers-reduced-motion: no-preference) { .moving { --motion: running; } }
-.map > :global(div) { flex: 1; min-height: 0; }
+.map > :global(div:not(.floating-panel)) { flex: 1; min-height: 0; }
 svg { clip-path: inset(2px) view-box; }
 
 /* The zoom buttons move to a corner that has no block in it. */
-.map :global(div:has(> button)) { inset: 6px 6px auto auto; flex-direction: column; gap: 2px; }
-.map :global(button) { width: 24px; height: 24px; min-width: 0; min-height: 0; padding: 4px; }
+.map > :global(div div:has(> button)) { inset: 6px 6px auto auto; flex-direction: column; gap: 2px; }
+.map > :global(div button) { width: 24px; height: 24px; min-width: 0; min-height: 0; padding: 4px; }
 
 text { fill: white; font-size: 15px; text-anchor: middle; paint-order: stroke; stroke: #07101ecc; stroke-width: 3px; stroke-linejoin: round; }
 .degrees { font-size: 18px; font-weight: 700; }
@@ -18,9 +18,12 @@ text { fill: white; font-size: 15px; text-anchor: middle; paint-order: stroke; s
 .ground { fill: var(--tone-fill); fill-opacity: 0.78; }
 .is-safe .ground { fill-opacity: 0.3; }
 .rows { fill: url(#vines); stroke: var(--tone); stroke-width: 1.4; }
-.is-unknown .rows { fill: url(#silence); }
+.is-unknown .rows, .was-silent .rows { fill: url(#silence); }
 .plot:hover .rows { stroke: white; }
 .plot.chosen .rows { stroke: white; stroke-width: 4; }
+
+/* The tip lies over a neighboring block, which can still be pointed at. */
+.map :global(.floating-panel) { pointer-events: none; }
 
 .machine { fill: #141c2b; stroke: #b6c2d6; }
 .machine-running { fill: white; stroke: #0b2a4a; }
@@ -36,6 +39,12 @@ text { fill: white; font-size: 15px; text-anchor: middle; paint-order: stroke; s
 .pin text { fill: var(--night); stroke: none; font-weight: 700; }
 
 footer { display: flex; flex-wrap: wrap; justify-content: space-between; gap: 0 10px; padding: 5px 10px; }
+
+/* The switch has a line of its own, so that nothing moves when the words beside it come and go. */
+.mode { display: flex; align-items: center; gap: 8px; width: 100%; margin-bottom: 2px; white-space: nowrap; }
+.mode .segmented { flex: none; padding: 1px; }
+.mode button { height: 24px; min-height: 0; padding: 0 7px; font-size: 12px; }
+
 footer i { display: inline-block; margin: 0 5px; vertical-align: middle; }
 .ramp { width: 56px; height: 8px; border-radius: 2px; background: linear-gradient(90deg, #162124, #17284e 25%, #203d79 25%, #3660a3, #6391ce, #acd0f8); }
 .trail-key { width: 18px; border-top: 2px dotted var(--lantern); }

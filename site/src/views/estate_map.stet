@@ -1,11 +1,14 @@
 // The contour map, with the blocks, their equipment and the pond.
 import extra/zoomable { Zoomable }
+import widgets/floating
 import ../map/cold_air
 import ../map/scenery
 import ../player
+import ../rules/clock { duration_text, time_text }
 import ../rules/equipment { Activity }
 import ../rules/estate { Block }
-import ../rules/track { Sample }
+import ../rules/lowest { Lowest }
+import ../rules/track { Track }
 import ../rules/units { degrees_text }
 import ../selection
 import ../story/land
@@ -25,7 +28,15 @@ fn pin_place(block: Block) -> land.Point {
   land.Point(center.x + pin_offset.x, center.y + pin_offset.y)
 }
 
+// Which of its readings each block shows.
+table Mode | label: Str {
+  now      | "Now"
+  lowest   | "Lowest"
+}
+
 pub view EstateMap() {
+  var mode = Mode.now
+  var pointed: Block? = none
   live pins = player.stops.map(stop => pin_place(stop.block))
 
   <section class="panel map" class.moving={player.is_playing}>
@@ -39,15 +50,32 @@ pub view EstateMap() {
         <Terrain air={cold_air.estimate(player.snapshot)}/>
         <Pond/>
         if @pins.size > 1 { <path class="trail" d={scenery.line(@pins)}/> }
-        for track in player.snapshot.tracks { <Plot block={track.block} sample={track.current()}/> }
+        for track in player.snapshot.tracks {
+          <Plot
+            track={track}
+            mode={@mode}
+            on.point={@pointed = if value { track.block } else { none }}
+          />
+        }
         for index, place in @pins key index { <Pin place={place} rank={index + 1}/> }
       </svg>
     </Zoomable>
     <footer>
+      <div class="mode">
+        <div class="segmented" role="group" aria-label="Temperatures on the map">
+          for choice in Mode.all {
+            <button aria-pressed={@mode == choice} on.click={@mode = choice}>{choice.label}</button>
+          }
+        </div>
+        if @mode == :lowest { <small>"Lowest at the buds since {time_text(0)}"</small> }
+      </div>
       <small>"Open air, estimated: 2°" <i class="ramp"></i> "−6°"</small>
       <small><i class="dashes"></i> "0° line"</small>
       <small><i class="trail-key"></i> "Route"</small>
     </footer>
+    if @mode == :lowest and @pointed is some(block) {
+      <Tip key={block} block={block} on.dismiss={@pointed = none}/>
+    }
   </section>
 }
 
@@ -91,32 +119,74 @@ view Pond() {
   </g>
 }
 
-view Plot(block: Block, sample: Sample) {
-  live outline = scenery.closed_line(land.outline(block))
-  live center = land.center(block)
-  live has_pin = player.stops.any(stop => stop.block == block)
+fn lowest_text(low: Lowest, track: Track) -> Text {
+  reading = low.reading else return "No reading yet"
+  figure = "Lowest {degrees_text(reading.buds)} at {time_text(reading.at)}"
+  if not low.was_silent { return figure }
+  "{figure}, but silent for {duration_text(track.minutes(:unknown))}"
+}
+
+// A `data-tip` keeps the words that it opened with, which would go stale as the night plays.
+view Tip(block: Block, on.dismiss) {
+  live track: Track = player.snapshot.track(block)
+
+  task hide_on_input {
+    _ = await Window.wait_for_input(true)
+    await on.dismiss()
+  }
+
+  <floating.Panel
+    id="lowest-tip"
+    anchor={:element("[data-plot={block.name}]")}
+    placement={floating.Placement { align: :center }}
+  >
+    <div role="tooltip">{lowest_text(lowest.so_far(@track), @track)}</div>
+  </floating.Panel>
+}
+
+view Plot(track: Track, mode: Mode, on.point: Bool) {
+  live block = track.block
+  live outline = scenery.closed_line(land.outline(@block))
+  live center = land.center(@block)
+  live has_pin = player.stops.any(stop => stop.block == @block)
+  live sample = track.current()
+  live low: Lowest? = if mode == :lowest { lowest.so_far(track) } else { none }
+  live reading = if @low is some(low) { low.reading } else { @sample.reading }
+  live condition = @low?.condition else @sample.condition
+  live detail = @low.map(low => ". {lowest_text(low, track)}") else ""
+
+  // Selecting may scroll the map out of sight, so the tip goes.
+  fn select() {
+    on.point(false)
+    selection.select_block(@block)
+  }
 
   <g
-    class="plot is-{sample.condition.name}"
-    class.chosen={selection.block == block}
-    data-plot={block.name}
+    class="plot is-{@condition.name}"
+    class.was-silent={@low?.was_silent else false}
+    class.chosen={selection.block == @block}
+    data-plot={@block.name}
     role="button"
     tabindex="0"
-    aria-label="{block.title} on the map: {sample.condition.label}"
-    on.click={selection.select_block(block)}
-    on.keydown.enter={selection.select_block(block)}
-    on.keydown.space.prevent={selection.select_block(block)}
+    aria-label="{@block.title} on the map: {@condition.label}{@detail}"
+    on.pointerenter={on.point(true)}
+    on.pointerleave={on.point(false)}
+    on.focus={on.point(true)}
+    on.blur={on.point(false)}
+    on.click={select()}
+    on.keydown.enter={select()}
+    on.keydown.space.prevent={select()}
   >
     <path class="ground" d={@outline}/>
     <path class="rows" d={@outline}/>
     <g transform="translate({@center.x} {@center.y})">
-      <text class="title" y="-14">{block.title}</text>
+      <text class="title" y="-14">{@block.title}</text>
       <text class="degrees" y="6">
-        {sample.reading.map(reading => degrees_text(reading.buds)) else "?"}
+        {@reading.map(reading => degrees_text(reading.buds)) else "?"}
       </text>
       <Machine
-        block={block}
-        activity={sample.activity}
+        block={@block}
+        activity={@sample.activity}
         shift={if @has_pin { machine_shift } else { 0 }}
       />
     </g>

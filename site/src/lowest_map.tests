@@ -1,0 +1,159 @@
+// The map's switch between Now and Lowest.
+import test_tabs { BrowserTab, css, open_tab, role, wait }
+import ./driver { clock_text, open_at, scrub }
+import ./map_driver { on_map, plot }
+import ./rules/estate { Block }
+
+with test_tabs
+
+const key = "Lowest at the buds since 21:00"
+
+fn lowest_at(hour: Int, minute: Int) -> BrowserTab {
+  tab = open_at(hour, minute)
+  tab.click("Lowest")
+  tab
+}
+
+fn mode(tab: BrowserTab) -> List<Text> { tab.texts(css(".mode [aria-pressed=true]")) }
+
+fn tip(tab: BrowserTab) -> List<Text> {
+  wait(1s)
+  tab.texts(role(:tooltip))
+}
+
+test "at 07:00 the map shows which blocks were frosted, and which came through" {
+  tab = lowest_at(7, 0)
+  expect on_map(tab, :heron_flat) == "−5.4° | danger | Lowest −5.4° at 06:10"
+  expect on_map(tab, :millrace) == "−5.3° | danger | Lowest −5.3° at 06:10"
+  expect on_map(tab, :school) == "−3.6° | danger | Lowest −3.6° at 05:00"
+  expect on_map(tab, :walnut) == "−2.5° | danger | Lowest −2.5° at 04:10"
+  expect on_map(tab, :long_acre) == "−0.8° | near | Lowest −0.8° at 06:10"
+  expect on_map(tab, :ridge) == "−1.3° | safe | Lowest −1.3° at 06:00"
+  expect on_map(tab, :sink) == "−5.5° | safe | Lowest −5.5° at 06:05"
+  expect tab.has_text(css(".map footer"), key)
+  tab.click("Now")
+  expect on_map(tab, :heron_flat) == "1.1° | safe"
+  expect not tab.has_text(css(".map footer"), key)
+}
+
+test "a new tab opens at Now, and Millrace's sprinklers run either way" {
+  tab = open_tab("/")
+  spray = css("[data-plot=millrace] .machine-running")
+  expect mode(tab) == ["Now"] and on_map(tab, :millrace) == "−0.4° | safe" and tab.count(spray) == 1
+  tab.click("Lowest")
+  expect on_map(tab, :millrace) == "−3.6° | danger | Lowest −3.6° at 03:10"
+  expect mode(tab) == ["Lowest"] and tab.count(spray) == 1
+}
+
+test "winding back forgets the later readings, and keeps the choice" {
+  tab = lowest_at(7, 0)
+  scrub(tab, 2, 39)
+  expect mode(tab) == ["Lowest"]
+  expect on_map(tab, :millrace) == "−0.4° | safe | Lowest −0.4° at 00:45"
+  scrub(tab, 2, 40)
+  expect on_map(tab, :millrace) == "−2.0° | danger | Lowest −2.0° at 02:40"
+}
+
+test "a lowest that's just at the limit is danger" {
+  tab = lowest_at(2, 24)
+  expect on_map(tab, :walnut).starts_with("−1.0° | near |")
+  scrub(tab, 2, 25)
+  expect on_map(tab, :walnut) == "−1.1° | danger | Lowest −1.1° at 02:25"
+}
+
+test "a lowest is near up to a degree above the limit, and no further" {
+  tab = lowest_at(3, 0)
+  expect on_map(tab, :school) == "−0.7° | near | Lowest −0.7° at 01:40"
+  expect on_map(tab, :long_acre) == "−0.6° | safe | Lowest −0.6° at 01:55"
+  tab.click("Now")
+  expect (on_map(tab, :school), on_map(tab, :long_acre)) == ("0.6° | safe", "1.2° | safe")
+}
+
+test "at dusk, each block's lowest is its present reading" {
+  tab = open_at(21, 0)
+  present = Block.all.map(block => on_map(tab, block))
+  tab.click("Lowest")
+  expect Block.all.map(block => on_map(tab, block))
+    == present.map(shown => "{shown} | Lowest {shown.cut(' ').0} at 21:00")
+  expect present.first() == "6.5° | safe" and present.last() == "4.6° | safe"
+}
+
+test "a block that has been silent says so, and is never safe" {
+  tab = lowest_at(22, 29)
+  expect on_map(tab, :orchard) == "3.9° | safe | Lowest 3.9° at 22:25"
+  scrub(tab, 22, 30)
+  expect on_map(tab, :orchard)
+    == "3.9° | unknown | was-silent | Lowest 3.9° at 22:25, but silent for 0 min"
+  scrub(tab, 23, 0)
+  expect on_map(tab, :orchard)
+    == "3.1° | unknown | was-silent | Lowest 3.1° at 23:00, but silent for 20 min"
+  scrub(tab, 7, 0)
+  expect on_map(tab, :fox_gully)
+    == "−1.8° | near | was-silent | Lowest −1.8° at 03:05, but silent for 3 h 35"
+  tab.click("Now")
+  expect on_map(tab, :fox_gully) == "2.2° | safe"
+}
+
+test "pointing at a block gives the time of its lowest, and so does a screen reader" {
+  tab = lowest_at(7, 0)
+  tab.hover(plot(:walnut))
+  expect tip(tab) == ["Lowest −2.5° at 04:10"]
+  expect tab.name_of(plot(:walnut)) == "Walnut on the map: In danger. Lowest −2.5° at 04:10"
+  tab.click("Now")
+  tab.hover(plot(:walnut))
+  expect tip(tab).is_empty()
+  expect tab.name_of(plot(:walnut)) == "Walnut on the map: Safe"
+}
+
+test "a tooltip keeps up with the clock while the night plays" {
+  set_time_limit(120s)
+  tab = lowest_at(3, 0)
+  tab.set_frame_rate(5)
+  tab.click("Play")
+  tab.hover(plot(:walnut))
+  wait(8s)
+  expect tab.texts(role(:tooltip)) == ["Lowest −2.5° at 04:10"]
+}
+
+test "a tooltip follows the pointer or the focus, and goes on Escape, on leaving or on a tap" {
+  set_time_limit(120s)
+  tab = lowest_at(7, 0)
+  tab.resize(390, 800)
+  tab.hover(plot(:walnut))
+  expect tip(tab) == ["Lowest −2.5° at 04:10"]
+  tab.hover(plot(:heron_flat))
+  expect tip(tab) == ["Lowest −5.4° at 06:10"]
+  tab.hover("Now")
+  expect tip(tab).is_empty()
+  tab.focus(plot(:willow))
+  tab.press("tab")
+  expect tip(tab) == ["Lowest −5.5° at 06:05"]
+  tab.press("escape")
+  expect tip(tab).is_empty()
+  tab.tap(plot(:school))
+  expect tip(tab).is_empty() and tab.texts(css(".plot.chosen .title")) == ["School"]
+}
+
+test "the choice survives playing and selecting, but not a reload" {
+  tab = lowest_at(6, 55)
+  tab.click("Play")
+  wait(1s)
+  tab.click(plot(:school))
+  expect clock_text(tab) == "07:00" and tab.texts(css("tr.chosen .name b")) == ["B4"]
+  tab.press_in(plot(:willow), "enter")
+  expect tab.texts(css(".plot.chosen .title")) == ["Willow"] and mode(tab) == ["Lowest"]
+  tab.reload()
+  expect mode(tab) == ["Now"] and on_map(tab, :millrace) == "−0.4° | safe"
+}
+
+test "the switch works by keyboard, and doesn't pause the replay" {
+  tab = open_tab("/")
+  tab.click("Play")
+  tab.focus("Now")
+  tab.press("tab")
+  tab.press("space")
+  expect mode(tab) == ["Lowest"] and tab.is_focused("Lowest")
+  tab.press("shift+tab")
+  tab.press("enter")
+  expect mode(tab) == ["Now"] and tab.is_visible("Pause")
+}
