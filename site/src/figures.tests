@@ -2,8 +2,9 @@
 // and compares them with a plain model that uses none of the rules' code.
 import test_tabs { BrowserTab, css, open_tab }
 import ./driver { row_text, scrub_to }
+import ./map_driver { on_map }
 import ./mishaps { minutes_around, passed }
-import ./rules/clock { at, duration_text }
+import ./rules/clock { at, duration_text, time_text }
 import ./rules/estate { Block }
 import ./rules/logbook { Reading }
 import ./rules/units { degrees_text, difference_text, tenths_text, water_text }
@@ -128,5 +129,28 @@ test "all night, the rows, the map, the route and the pond agree with a plain mo
     expect_tones(tab, now)
     expect_route(tab, now)
     expect_pond(tab, now)
+  }
+}
+
+fn lowest_on_map(block: Block, now: Int) -> Text {
+  var low = heard(block, 0) else panic("every sensor reports at dusk")
+  for minute in 1..=now {
+    if heard(block, minute) is some(reading) and reading.buds < low.buds { low = reading }
+  }
+
+  (figure, color) = (degrees_text(low.buds), tone(block, low.at))
+  detail = "Lowest {figure} at {time_text(low.at)}"
+  if not has_been("unknown", block, now) { return "{figure} | {color} | {detail}" }
+  silence = duration_text(minutes_in("unknown", block, now))
+  "{figure} | {color.replace("safe", "unknown")} | was-silent | {detail}, but silent for {silence}"
+}
+
+test "from dawn back to dusk, the map's lowest temperatures agree with a plain model" {
+  set_time_limit(5m)
+  tab = open_tab("/")
+  tab.click("Lowest")
+  for now in minutes_around(mishaps.turns() + [at(7, 0)]).reversed() {
+    scrub_to(tab, now)
+    for block in Block.all { expect on_map(tab, block) == lowest_on_map(block, now) }
   }
 }

@@ -2,6 +2,7 @@
 import test_tabs { BrowserTab, css, open_tab, role, wait }
 import ./driver { clock_text, open_at, scrub }
 import ./map_driver { on_map, plot }
+import ./rules/equipment { Activity }
 import ./rules/estate { Block }
 
 with test_tabs
@@ -156,4 +157,64 @@ test "the switch works by keyboard, and doesn't pause the replay" {
   tab.press("shift+tab")
   tab.press("enter")
   expect mode(tab) == ["Now"] and tab.is_visible("Pause")
+}
+
+// The words and colors outside the map, and the parts of the map that follow the clock.
+fn all_but_the_blocks(tab: BrowserTab) -> List<Text> {
+  outside = ":is(.top-bar, .timeline, .panel:not(.map))"
+  var shown = tab.texts(css(outside)) + tab.texts(css(".pin, .plot.chosen .title"))
+  for tone in ["danger", "near", "unknown", "safe"] {
+    shown.push("{tab.count(css("{outside} .is-{tone}"))} {tone}")
+  }
+
+  for activity in Activity.all {
+    shown += tab.texts(css(".plot:has(.machine-{activity.name}) .title")) + ["{activity.name}"]
+  }
+
+  for (selector, name) in [
+    (".contour:nth-child(30)", "fill"), (".pond-water", "transform"), (".trail", "d"),
+    (".chart path.buds", "d"),
+  ] {
+    shown.push(tab.attribute(css(selector), name) else panic("it has no {name}"))
+  }
+
+  shown
+}
+
+test "the switch changes nothing outside the map, nor its air, equipment, pond or route" {
+  set_time_limit(120s)
+  (present, lowest) = (open_tab("/"), open_tab("/"))
+  lowest.click("Lowest")
+  for (hour, minute, leaf) in [(4, 45, "Plan"), (7, 0, "For tonight"), (3, 0, "Radio")] {
+    for tab in [present, lowest] {
+      scrub(tab, hour, minute)
+      tab.click(css("[role=tab]", showing: leaf))
+    }
+
+    expect all_but_the_blocks(lowest) == all_but_the_blocks(present)
+    expect on_map(lowest, :school) != on_map(present, :school)
+  }
+}
+
+test "at any width, the switch and its key fit below the blocks, and using it moves nothing" {
+  set_time_limit(120s)
+  tab = open_at(7, 0)
+  fixed = css(".panel, .mode button, .plot .ground")
+  for width in [320, 390, 700, 1024, 1240, 1440, 1920] {
+    tab.resize(width, 900)
+    tab.click("Now")
+    before = tab.bounding_boxes(fixed)
+    tab.click("Lowest")
+    expect tab.bounding_boxes(fixed) == before and not tab.overflows_horizontally(css("html"))
+
+    panel = tab.bounding_box(css(".map"))
+    blocks = tab.bounding_boxes(css(".plot"))
+    parts = tab.bounding_boxes(css(".map footer :is(button, small)"))
+    expect (blocks.size, parts.size) == (14, 6)
+    for part in parts {
+      expect panel.x < part.x and part.x + part.width < panel.x + panel.width
+      expect part.y + part.height < panel.y + panel.height
+      expect blocks.all(block => block.y + block.height < part.y)
+    }
+  }
 }

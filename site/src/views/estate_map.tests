@@ -101,8 +101,11 @@ test "each route number is inside its own block, touches no other, and hides not
     tab.resize(width, 900)
 
     // At 04:45 Millrace's sprinklers are running, and their spray takes up the most room.
-    for (hour, minute, stops) in [(4, 45, 6), (6, 15, 10), (7, 0, 10)] {
+    for (hour, minute, stops, mode) in [
+      (4, 45, 6, "Now"), (6, 15, 10, "Now"), (7, 0, 10, "Now"), (7, 0, 10, "Lowest"),
+    ] {
       scrub(tab, hour, minute)
+      tab.click(mode)
       titles = tab.texts(css(".stop b"))
       shown = boxes_on_map(tab, ".plot :is(.title, .degrees, .machine)")
       expect tab.texts(css(".pin")) == List.filled_by(stops, index => "{index + 1}")
