@@ -168,6 +168,13 @@ test "the guide gives each stage's limit" {
   expect tab.is_visible("Back 15 minutes")
 }
 
+test "the guide explains the map's switch, and its stripes" {
+  tab = open_tab("/")
+  tab.click("Guide")
+  expect tab.has_text(css(".about-map"), "the lowest reading at its buds since 21:00")
+  expect tab.has_text(css(".about-map"), "A striped block's sensor has been silent")
+}
+
 test "the guide explains the plan, and gives its limits" {
   tab = open_tab("/")
   tab.click("Guide")

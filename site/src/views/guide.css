@@ -6,4 +6,4 @@ h3 { margin: 0 0 6px; font-size: 13px; }
 .limits { display: flex; justify-content: space-between; gap: 8px; margin: 0; }
 .limits div { display: block; }
 .limits dd { margin: 0; font-weight: 600; }
-.about-plan { margin-top: 16px; }
+.about-map, .about-plan { margin-top: 16px; }

@@ -19,6 +19,7 @@ pub view Guide(children: view(), on.close) {
             <div><dt>{stage.label}</dt> <dd>{degrees_text(stage.limit)}</dd></div>
           }
         </dl>
+        <MapTerms/>
         <PlanTerms/>
       </div>
       <div>
@@ -56,6 +57,22 @@ view Terms() {
   </p>
   <p>"Select a red or striped stretch in a block's row to see the events behind it."</p>
   <p class="muted">"The estate, the limits and the night are all invented."</p>
+}
+
+view MapTerms() {
+  <section class="about-map">
+    <h3>"Which blocks were frosted"</h3>
+    <p>
+      "Switch the map from " <b>"Now"</b> " to " <b>"Lowest"</b>
+      ", and each block shows the lowest reading at its buds since 21:00, colored against its own "
+      "limit. Point at it for the time. The cold air, the equipment, the pond and the route still "
+      "follow the clock."
+    </p>
+    <p>
+      "A striped block's sensor has been silent, so its buds may have been colder than it shows. "
+      "It's never called safe, and is unknown unless a reading put it near its limit or in danger."
+    </p>
+  </section>
 }
 
 view PlanTerms() {
