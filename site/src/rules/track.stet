@@ -44,6 +44,10 @@ pub fn coldest(samples: [Sample]) -> Reading? {
     if sample.reading is some(other) { result is some(low) and low.buds <= other.buds }
   }
 
+  claim if result is some(low) {
+    samples.first_where(sample => sample.reading?.buds == low.buds)?.reading == low
+  }
+
   samples.filter_map(sample => sample.reading).min_by(reading => reading.buds)
 }
 
