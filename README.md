@@ -189,6 +189,11 @@ panic. What's worked out from the snapshot is proved whenever the code returns a
   the order described above, and they add up to the drawdown. No other spell has amounts. Water is
   marked wasted exactly when the block's open air was known to be at least 4° above its limit
   throughout. **For tonight** asks the same function, but that it lists each such block is only tested.
+- **A block's lowest.** It's the coldest of the readings that have stood by the clock's minute, and the
+  earliest if they tie. It's judged against the block's own limit, with silence as described above. So
+  it's safe exactly when the block's row has been safe in every minute, and danger exactly when the
+  row has shown danger. It never rises as the clock runs forward, and its danger stays. That the
+  switch changes nothing outside the map is only tested.
 - **A block's need tonight.** Its runs have every minute that needs protection, begin and end with such
   minutes, and join just when they're under 60 minutes apart. Its stake, its silent time, the water for
   all of its runs, whether a fan helps and whether one is enough are what its readings and the
@@ -217,12 +222,13 @@ the views' indexes and arithmetic keep their usual guards.
 ## What's only tested
 
 Everything that's drawn or worded is only tested, and so are the lessons, the map and the controls.
-The route numbers are measured in Chromium at three moments, 1440 and 390 pixels wide. Each panel has
-its own tests, and four files in site/src go through the whole invented night on the page:
+The route numbers are measured in Chromium at three moments, 1440 and 390 pixels wide, and the map's
+switch from 320 to 1920, in lowest_map.tests. Each panel has its own tests, and four files in site/src
+go through the whole invented night on the page:
 
 | | |
 |-|-|
-| figures.tests | The rows, the blocks' colors, the route and the pond agree with a plain model. |
+| figures.tests | The rows, the blocks' colors and lowest temperatures, the route and the pond agree with a plain model. |
 | hindsight.tests | The log, the lessons, the timeline, and each spell's explanation and chart have all that has happened by the clock, and nothing later. |
 | journeys.tests | A moment that's played, wound back, stepped or skipped to looks as it does in a new tab, with a spell picked, the rows sorted, and the log or the lessons open. This compares words, drawings and colors, and at six moments the lengths of bars. |
 | planning.tests | The plan's lines and budget agree with a plain model, at about 60 moments that are played or scrubbed to, and with every forecast. |
@@ -249,4 +255,6 @@ It uses Stet's look, icons, data table, zoomable, tabs, dialog, tooltips and sho
 out extra/panes, since the panels have to regroup on a tablet and a phone, which a CSS grid does,
 and gain little from being resized. The plan's lines are a list of buttons, as the route's are, and
 not a data table: their order is the plan, so they mustn't be sorted, and their panel is too narrow
-for columns. Stet has no part for charts, so those are plain SVG.
+for columns. A block's tooltip under **Lowest** is Stet's floating panel, since its ready-made tooltip
+keeps the words that it opened with while the night plays on. Stet has no part for charts, so those
+are plain SVG.
