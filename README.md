@@ -149,37 +149,44 @@ The ticket left these open, so they were decided here:
 
 ## What's proved
 
-These hold for any logbook and any moment. Making a moment's snapshot is proved to finish without a
-panic. What's worked out from the snapshot is proved whenever the code returns an answer.
+These hold at any moment of any night, and not just the invented one. The page works from a
+*snapshot*: the night's readings, switches and radio calls up to the clock, with the state of each
+block and the pond. Making it is proved to finish without crashing. The rest is proved right whenever
+it gives an answer, but isn't proved never to crash. A *switch* here is a start, stop or fault of a
+fan or sprinklers, and a *spell* is a stretch of time in which a block's condition stays the same.
 
 - **The clock.** Two nights that are the same up to a moment give the same snapshot of it, whatever
   follows. It has every event up to then, and nothing later. The log is in order of time, and neither
   it nor the events behind a spell go past the clock.
-- **The log.** It has an entry for each switch and radio call, and for the pond running dry. The
-  entries for silent sensors are only tested.
-- **The events behind a spell.** They're the log's own, in its order, with none repeated. They have all
-  of its entries for that block, from 30 minutes before the spell to its end. A dry-pond spell also has
-  every block's sprinkler switches until the pond ran dry, and no spell has anything else of another
-  block's. Going further back for the switch in force, and showing the pond's entry, are only tested.
+- **The log.** It has each radio call, an entry at the time of each switch, and one for the pond
+  running dry. Whether a switch's entry says started, stopped or failed is only tested. So are the
+  entries for silent sensors, and that the log has nothing extra.
+- **The events behind a spell.** They come from the log, in its order, with none repeated. They include
+  every entry for that block, from 30 minutes before the spell to its end. A spell that's blamed on
+  the dry pond also has every block's sprinkler switches until it ran dry. Otherwise, no other block's
+  events appear. Going further back for the block's last switch, and showing "Pond ran dry", are only
+  tested.
 - **Silence and danger.** A block's minute is unknown exactly when its sensor hadn't reported in the
   last five. Any other minute is judged by the newest reading, against that block's own limit.
   Neither colder air nor a later growth stage takes a bud out of danger.
 - **Totals.** A block's minutes in each condition, its cold and its time saved are just what its
   readings and equipment give, and so is the count of blocks in each condition. Its minutes add up to
-  the time that has passed, and no minute of danger or silence counts as saved.
+  the time that has passed, and no minute of danger or silence counts as saved. How long its equipment
+  ran is only tested.
 - **Spells.** A block's spells cover its night with no gap or overlap, each true of all its minutes.
   Its list of cold and silent spells covers exactly its minutes of danger and silence.
 - **Causes.** Every minute of a spell has a cause that fits its reading and what the equipment was
   doing. Once a block's water has run out, its cold is blamed on the pond alone. Whether a fault is a
-  late start or a breakdown, and whether running equipment is still catching up, are only tested.
+  late start or a breakdown, whether running equipment is still catching up, and the minutes shown
+  beside each cause are only tested.
 - **Equipment.** In each minute, a fan or sprinkler does what its latest start, stop or fault said.
   Sprinklers ask for just the flow that they were started with. They're running in exactly the
   minutes that add to their line in the pond's ledger, and never dry while it has enough for all.
 - **The pond.** At each minute it's down by all that the sprinklers have asked for, or else it's
   empty. The drawdown is both the fall in its level and the sum of the blocks' water. Until it's dry,
   each block has had just what it asked for. The last of the water goes to the blocks in the
-  estate's order, and none gets more than it asked for. The forecast is the first minute at which the
-  valves that are open now would leave it empty.
+  estate's order, and none gets more than it asked for. The "dry by" time is the first minute at which
+  the valves that are open now would leave it empty.
 - **The route.** It has exactly the blocks that have been in danger or silent, each with the cold and
   the silence that its own readings and limit give. It's ranked as described above, ties included. No
   block waits behind one that had less cold and no more silence.
@@ -188,12 +195,13 @@ panic. What's worked out from the snapshot is proved whenever the code returns a
 - **Where the water went.** A dry-pond spell has the ledger's amount for each block that drew any, in
   the order described above, and they add up to the drawdown. No other spell has amounts. Water is
   marked wasted exactly when the block's open air was known to be at least 4° above its limit
-  throughout. **For tonight** asks the same function, but that it lists each such block is only tested.
-- **A block's lowest.** It's the coldest of the readings that have stood by the clock's minute, and the
-  earliest if they tie. It's judged against the block's own limit, with silence as described above. So
-  it's safe exactly when the block's row has been safe in every minute, and danger exactly when the
-  row has shown danger. It never rises as the clock runs forward, and its danger stays. That the
-  switch changes nothing outside the map is only tested.
+  throughout. That **For tonight** lists the same blocks is only tested.
+- **A block's lowest.** It's the block's coldest reading up to the clock, and the earliest if they tie.
+  A reading that was replaced in the same minute doesn't count. It's safe exactly when the block's row
+  has been safe in every minute, and danger exactly when the row has shown danger. Otherwise it's near
+  if that reading is within a degree of the limit, or else unknown. It never rises as the clock runs
+  forward, and its danger stays. The buds may have been colder during a silence, so near doesn't mean
+  that a striped block escaped. That choosing **Lowest** changes nothing outside the map is only tested.
 - **A block's need tonight.** Its runs have every minute that needs protection, begin and end with such
   minutes, and join just when they're under 60 minutes apart. Its stake, its silent time, the water for
   all of its runs, whether a fan helps and whether one is enough are what its readings and the
@@ -204,12 +212,13 @@ panic. What's worked out from the snapshot is proved whenever the code returns a
   portable fans than she has, and a watered block is charged for all of its runs. The budget's four
   amounts and its "at least" follow from the lines. Two nights that are the same up to a moment give
   the same plan. Which lines say "and candles", "Keep valve shut" or "onward" is only tested, and so
-  is reading and keeping the settings.
+  is reading and keeping the settings. The plan counts only the minutes before the clock, so it isn't
+  proved that the water lasts to the end of a run that reads "onward".
 
 ### Where the proofs stop
 
-- They end at the snapshot and the rules' figures. That the player replays the minute on its clock,
-  and that a view puts the right figure in the right place, are only tested.
+- They cover the figures above, and not how they're shown. That the page shows the minute on its
+  clock, and puts the right figure in the right place, is only tested.
 - They take the estate as given: each block's stage and equipment, each stage's limit, and the size
   of the pond.
 - Which of two events in one minute holds is only tested.
