@@ -58,3 +58,67 @@ README.md or a ticket allows each of these, but they could mislead her.
 5. **A colder forecast adds nothing for a silent minute.** At 07:00, Fox Gully has a portable fan. With
    a forecast of −2.0° it loses that, and falls behind Chapel and Orchard, since its 3 h 35 of
    silence still weighs half a degree. The plan's ticket asks for this, in its case 4.
+
+## 2027-01-08, a second review, of commit dc98b35
+
+I found no wrong figure. I found three bugs, each of which leaves what she's looking at out of sight.
+The code hasn't changed since the review above, so its bugs and questions are still open.
+
+### What I tried
+
+I drove the built page in Chromium, by mouse, keyboard and emulated touch, and looked where the first
+review didn't. I tried no other browser, real phone or screen reader, and no night but the invented one.
+
+- At all 601 minutes, these agreed with a model of my own, fed from the charts and the log: time saved,
+  running time, each stop's cause, each spell's causes and their minutes, where the water went, the
+  pond's level and its "dry by" time. The log had just the entries so far, and **Next event** and
+  **Previous event** always landed on the right one.
+- I read each wording that the lessons, the explanations and the pond's outlook take during the night.
+- Text that's cut off or overlaps, at 21 window sizes and five moments, with short windows and phones
+  held sideways. There was none, but for 7 pixels of sideways scrolling in the rows at 1240 by 600.
+- Where the page scrolls to after a tap or a drag, double clicks, the keys with the guide open, the
+  focus when its row moves or its button goes, and picking a forecast while the night plays.
+- Five whole nights in a row at 30 min/s. Each took 20 s, or 26 s with the processor slowed six
+  times, and the memory settled at about 6 MB.
+
+### Bugs
+
+1. **On a phone, scrubbing pushes the plan off the screen.** At 390 by 664, by touch, go to 07:00, open
+   **Plan**, and scroll until it's just under the timeline. Drag the timeline to 21:00, and back to 07:00.
+   - Right: the plan is still there to read. Its ticket says "She can scrub while reading it".
+   - Seen: it ends up 493 pixels lower. She began with the budget and ten lines, and now sees the pond
+     and the route, with no budget and no line. One drag from 04:45 to 07:00 moves it down by 180. At
+     360 by 640 it goes off the screen too, and at 390 by 800 five of its eleven lines are left.
+2. **On a short phone, tapping the route's worst stop hides its name and most of its chart.** At 375 by
+   553, by touch, go to 07:00, scroll to the route, and tap Millrace.
+   - Right: the block's name and chart come into view, as they do for School. README.md says "Select a
+     block in the rows, on the map or in the route to see its chart."
+   - Seen: the page stops with the name and three quarters of the chart above the screen or behind the
+     timeline, until she scrolls up. Heron Flat, the second stop, is much the same. At 320 by 568
+     Millrace's plot is hidden altogether, and at 390 by 664 just its name is.
+3. **The keyboard's focus goes to things that can't be seen.** At 1440 by 900, go to 07:00, choose
+   **Lowest**, click **Zoom in** once, and press Shift+Tab.
+   - Right: The Sink has the focus, so the map shows it, with its tooltip beside it.
+   - Seen: the map doesn't move, and The Sink stays outside it. Its tooltip, which names no block,
+     opens over the scouting route. Ten of the 14 blocks are focused while two thirds or more of them
+     is out of sight. Likewise at 1024 by 600, going back by Shift+Tab from **Radio and log** focuses
+     five buttons that are wholly behind the timeline, among them Chapel's and Sun Trap's rows.
+
+### For the owner to decide
+
+1. **A swipe to scroll moves the clock, if it begins on the timeline.** On a phone the timeline stays at
+   the top, while the clock scrolls away. Reading the plan at 07:00, a swipe straight down from the
+   timeline took the clock to 04:37, and the water needed from 774.0 to "at least 474.1". The plan does
+   say that it covers only the night so far, but the rows give no time. Should only a sideways drag scrub?
+2. **A stop can open a spell that doesn't have its cause.** At 06:00 Millrace's stop says "Breakdown",
+   and selecting it explains only "Pond ran dry", since a block opens at its latest spell. Should a
+   stop open the spell that it names?
+3. **Going to an event that led up to a spell closes the explanation.** At 07:00, select Heron Flat,
+   and click 00:25, Willow's wrong valve. The list gives way to "No cold or silent spell here as of
+   00:25", and nothing takes her back. That follows from showing nothing ahead of the clock. Does she
+   need a way back?
+4. **Typing a colder forecast does nothing.** With the list focused, typing "+1.5" picks +1.5°, but
+   typing "-2" leaves it as it was, without a word. The arrow keys and the mouse work. Should it pick −2.0°?
+5. **Windows' high contrast colors, as Chromium emulates them, hide some of the drawings.** With a white
+   background, the chart's line for the buds is white on white, and the timeline's handle is gone. In
+   the rows, cold and silent spells are the same empty box. Nothing promises that mode. Is it wanted?
