@@ -87,13 +87,12 @@ These always hold:
   the rest of the night.
 - **The switch changes nothing outside the map.**
 
-**For the owner to confirm:** the ticket colors a block by its lowest reading alone, but silence is
-never safe, and the buds may have been colder while nobody was listening. So from a block's first
-silent minute, for the rest of the night:
+The owner settled how silence shows. It's never safe, since the buds may have been colder while nobody
+was listening. So from a block's first silent minute, for the rest of the night:
 
 - Where its reading would make it safe, it's unknown instead, as Orchard is at 23:00. It still shows
   that reading, or "?" if it has none.
-- Near and danger keep their colors, as the ticket says.
+- Near and danger keep their colors.
 - Whatever its color, it's striped, and pointing at it says how long it was silent. So at 07:00 Fox
   Gully is a striped amber, with "Lowest −1.8° at 03:05, but silent for 3 h 35".
 
