@@ -1,6 +1,6 @@
 // Entering the water at dusk.
 import test_tabs { BrowserTab, css, wait }
-import ../driver { clock_text, drag_to, open_by_touch }
+import ../driver { clock_text, drag_to, open_by_touch, scrub }
 import ../plan_driver { budget, lines, water }
 
 with test_tabs
@@ -53,4 +53,67 @@ test "typing 951 slowly as the night plays never leaves 95" {
   expect tab.value(water) == "950" and is_refused(tab) and tab.is_visible("Pause")
   drag_to(tab, 7, 0)
   expect budget(tab) == full_pond
+}
+
+type Exit =
+  | enter
+  | tab_key
+  | mouse_on_timeline
+  | finger_resting_on_timeline
+  | finger_resting_on_handle
+  | finger_resting_on_hours
+  | interrupted_touch
+  | tap_on_budget
+  | tap_on_map
+  | another_leaf
+
+// A finger that rests is still down afterward.
+fn leave(tab: BrowserTab, exit: Exit) {
+  sky = css(".sky")
+  right_end = tab.bounding_box(sky).width - 1.0
+  match exit {
+    :enter => tab.press("enter")
+    :tab_key => tab.press("tab")
+    :mouse_on_timeline => tab.click(sky)
+    :finger_resting_on_timeline => tab.finger_down(sky, 100.0, 20.0)
+    :finger_resting_on_handle => tab.finger_down(sky, right_end, 20.0)
+    :finger_resting_on_hours => tab.finger_down(css(".hours"), 100.0, 8.0)
+    :interrupted_touch => {
+      tab.finger_down(sky, 100.0, 20.0)
+      tab.cancel_touch()
+    }
+    :tap_on_budget => tab.tap(css(".budget"))
+    :tap_on_map => tab.tap(css("[data-plot=school]"))
+    :another_leaf => {
+      tab.tap("Radio and log")
+      tab.tap("Plan")
+    }
+  }
+}
+
+// At any minute, what's planned and what's left add up to the water that the plan began with.
+fn water_in_plan(tab: BrowserTab) -> F64 {
+  tab.texts(css(".budget dd span"))[1..3].sum(amount => {
+    amount.cut(' ').0.to_float() else panic("an amount begins with a number")
+  })
+}
+
+test "however she leaves the field, the plan is for the water that it shows" {
+  set_time_limit(120s)
+  var wrong: List<(Exit, Text)> = []
+  for exit in Exit.all {
+    for (typed, standing) in [("390", 390), ("951", 950)] {
+      tab = plan_on_phone()
+      scrub(tab, 7, 0)
+      tab.type(water, typed)
+      leave(tab, exit)
+      if tab.value(water) != "{standing}" or water_in_plan(tab).round() != F64(standing) {
+        wrong.push((exit, typed))
+      }
+
+      tab.close()
+    }
+  }
+
+  expect wrong == []
 }
