@@ -110,6 +110,8 @@ These always hold:
   part of its runs.
 - **Every minute that needs protection is inside one of its block's runs,** silent ones included.
 - **The same moment and settings give the same plan,** using only the readings up to then.
+- **Once she has left the water field or touched the timeline, the plan is for the water that the
+  field shows.** Typing alone changes nothing, even while the night plays.
 
 The owner settled these:
 
@@ -140,8 +142,8 @@ The owner settled these:
 The ticket left these open, so they were decided here:
 
 - The forecast and the fans are picked from lists. The water is typed, and counts once she presses
-  Enter or leaves the field, so that typing 951 doesn't leave 95 behind. "774.0" is a whole number. A
-  refused entry gives way to the last good one, with a sentence that says why.
+  Enter, leaves the field or touches the timeline, so that typing 951 doesn't leave 95 behind. "774.0"
+  is a whole number. A refused entry gives way to the last good one, with a sentence that says why.
 - The settings go back to their starting values when the page is reloaded.
 - The gap inside a joined run counts for everything: it's watered, and a fan is judged on it too.
 - A sprinkler block that's under "Nothing needed" has no line, so it isn't told "Keep valve shut".
