@@ -1,7 +1,7 @@
 // Entering the water at dusk.
 import test_tabs { BrowserTab, css, wait }
-import ../driver { clock_text, drag_to, open_by_touch, scrub }
-import ../plan_driver { budget, lines, water }
+import ../driver { clock_text, drag_to, open_at, open_by_touch, scrub }
+import ../plan_driver { budget, enter_water, lines, water }
 
 with test_tabs
 
@@ -116,4 +116,18 @@ test "however she leaves the field, the plan is for the water that it shows" {
   }
 
   expect wrong == []
+}
+
+test "a good entry clears the refusal, even if it's the water that already stands" {
+  set_time_limit(120s)
+  tab = open_at(7, 0)
+  tab.click("Plan")
+  for (typed, refused) in [
+    ("951", true), ("950", false), ("773", false), ("951", true), ("951", true), ("773", false),
+  ] {
+    enter_water(tab, typed)
+    expect (typed, is_refused(tab)) == (typed, refused)
+  }
+
+  expect budget(tab) == "Needed 774.0 m³ Planned 396.0 m³ Left 377.0 m³ Short 1.0 m³"
 }
