@@ -131,3 +131,39 @@ test "a good entry clears the refusal, even if it's the water that already stand
 
   expect budget(tab) == "Needed 774.0 m³ Planned 396.0 m³ Left 377.0 m³ Short 1.0 m³"
 }
+
+test "the refusal is about her latest entry, whatever came before, and the last good one stands" {
+  set_time_limit(120s)
+  entries: List<(Text, Int?)> = [("773", 773), ("950", 950), ("951", none)]
+  tab = plan_on_phone()
+  var standing = 950, wrong: List<(Exit, Text, Text)> = []
+  for exit in [Exit.enter, :tab_key, :interrupted_touch] {
+    for first in entries {
+      for second in entries {
+        for (typed, accepted) in [entries[0], first, second] {
+          tab.type(water, typed)
+          leave(tab, exit)
+          standing = accepted else standing
+          if is_refused(tab) != (accepted is none) { wrong.push((exit, first.0, second.0)) }
+          expect tab.value(water) == "{standing}" and water_in_plan(tab).round() == F64(standing)
+        }
+      }
+    }
+  }
+
+  expect wrong == []
+}
+
+test "a refusal stays until she enters something else" {
+  set_time_limit(120s)
+  tab = plan_on_phone()
+  tab.type(water, "951")
+  tab.key_down("enter")
+  tab.key_repeat("enter")
+  tab.key_up("enter")
+  expect is_refused(tab)
+  drag_to(tab, 7, 0)
+  expect is_refused(tab)
+  tab.type(water, "950")
+  expect is_refused(tab)
+}
