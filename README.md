@@ -135,6 +135,7 @@ The owner settled these:
 - A fan warms by half of the minute's inversion, rounded down to a tenth, and not at all if that's
   under 1.5° or unknown. It helps if it warms any minute of the block's runs. It comes with candles
   unless tonight's air plus the warming is known to be above the limit in every one of those minutes.
+- A refusal of her water goes whenever she enters a good value, even the one that already stands.
 - The budget gives the water that all sprinkler blocks need, what's planned, what's left, and how far
   the water at dusk falls short of the need. The need says "at least" while a sprinkler block's run
   reads "onward".

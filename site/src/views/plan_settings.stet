@@ -5,8 +5,13 @@ import ../rules/units { difference_text }
 pub view PlanSettings(edit chosen: Settings) {
   var was_water_refused = false
 
-  fn enter_water(typed: Str) {
-    water = settings.read_dusk_water(typed)
+  // What she has typed and not yet entered. If each key counted, 951 would leave 95 behind.
+  var draft: Text? = none
+  live water_shown = @draft else "{@chosen.dusk_water}"
+
+  fn enter_water() {
+    water = settings.read_dusk_water(@water_shown)
+    @draft = none
     @was_water_refused = water is none
     if water is some(accepted) { @chosen.dusk_water = accepted }
   }
@@ -22,8 +27,14 @@ pub view PlanSettings(edit chosen: Settings) {
     </label>
     <label>
       "Water at dusk, m³"
-      // This waits for the whole entry, or typing 951 would leave 95 as the last good value.
-      <input inputmode="numeric" value="{@chosen.dusk_water}" on.change={enter_water(value)}/>
+      // An on.change wouldn't hear her enter the value that already stands.
+      <input
+        inputmode="numeric"
+        value={@water_shown}
+        on.input={@draft = value}
+        on.keydown={if event.key == "Enter" and not event.repeat { enter_water() }}
+        on.blur={if @draft is not none { enter_water() }}
+      />
     </label>
     <label>
       "Portable fans"
