@@ -167,3 +167,17 @@ test "a refusal stays until she enters something else" {
   tab.type(water, "950")
   expect is_refused(tab)
 }
+
+fn selected(tab: BrowserTab) -> List<Text> { tab.texts(css(".plot.chosen .title")) }
+
+test "the click that leaves a refused entry still selects its line" {
+  set_time_limit(120s)
+  tab = open_at(7, 0)
+  tab.resize(1440, 900)
+  tab.click("Plan")
+  tab.type(water, "951")
+  tab.point_at(css(".plan li:first-child button"), 100.0, 20.0)
+  tab.pointer_down()
+  tab.pointer_up()
+  expect tab.bounding_box(css(".refusal")).height > 0.0 and selected(tab) == ["Millrace"]
+}
