@@ -181,3 +181,23 @@ test "the click that leaves a refused entry still selects its line" {
   tab.pointer_up()
   expect tab.bounding_box(css(".refusal")).height > 0.0 and selected(tab) == ["Millrace"]
 }
+
+test "a press on a line selects it and finishes the entry, however that moves the lines" {
+  set_time_limit(120s)
+  tab = plan_on_phone()
+  scrub(tab, 7, 0)
+  for is_finger in [true, false] {
+    // The refusal comes and goes, with and without a change to the lines above.
+    for (typed, standing, title) in [
+      ("951", 950, "School"), ("950", 950, "Cottage"), ("390", 390, "Quarry"), ("", 390, "Chapel"),
+      ("950", 950, "Orchard"),
+    ] {
+      line = css(".plan-line", showing: title)
+      tab.type(water, typed)
+      if is_finger { tab.tap(line) } else { tab.click(line) }
+      expect selected(tab) == [title]
+      expect tab.value(water) == "{standing}" and water_in_plan(tab).round() == F64(standing)
+      expect is_refused(tab) == (typed != "{standing}")
+    }
+  }
+}
