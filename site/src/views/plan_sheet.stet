@@ -7,6 +7,7 @@ import ../rules/settings { Settings }
 import ../rules/units { tenths_text, water_text }
 import ../selection
 import ./plan_settings { PlanSettings }
+import ./typing
 
 // They're kept outside the view so that they outlast it, and no other panel can read them.
 var chosen = Settings {}
@@ -60,10 +61,15 @@ fn run_text(run: Run, now: Int) -> Text {
 view LineButton(line: Line) {
   need = line.need
 
+  // Finishing an entry can move the lines, so that waits until the press has become a click.
   <button
     class="plain plan-line"
     aria-pressed={selection.block == need.block}
-    on.click={selection.select_block(need.block)}
+    on.mousedown={if typing.is_in_field() { event.prevent_default() }}
+    on.click={
+      typing.leave_field()
+      selection.select_block(need.block)
+    }
   >
     <b>{need.block.title}</b>
     <span class="gets gets-{line.gets.name}">

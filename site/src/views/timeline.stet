@@ -1,11 +1,11 @@
 // The scrubber. Behind it, the blocks that weren't known to be safe stack up as the night goes on.
-import browser
 import ../player
 import ../rules/buds { Condition }
 import ../rules/clock { night_minutes, sunrise, time_text }
 import ../rules/estate { Block }
 import ../rules/replay { Snapshot }
 import ./paths { percent }
+import ./typing
 
 // From the bottom of the stack to its top.
 const stacked: List<Condition> = [:danger, :unknown, :near]
@@ -17,13 +17,9 @@ fn layer_path(snapshot: Snapshot, layer: Int) -> Text {
   }))
 }
 
-// A mouse takes the focus from a field, and so finishes its entry. A finger wouldn't.
-fn leave_field() {
-  if document.active_element is some(focused) { focused.blur() }
-}
-
 pub view Timeline() {
-  <section class="timeline" aria-label="Timeline" on.pointerdown={leave_field()}>
+  // A mouse would take the focus from a field by itself, but a finger wouldn't.
+  <section class="timeline" aria-label="Timeline" on.pointerdown={typing.leave_field()}>
     <div class="sky">
       <svg
         viewBox="0 -{Block.all.size} {night_minutes} {Block.all.size}"
