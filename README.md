@@ -149,6 +149,19 @@ The ticket left these open, so they were decided here:
 - The gap inside a joined run counts for everything: it's watered, and a fan is judged on it too.
 - A sprinkler block that's under "Nothing needed" has no line, so it isn't told "Keep valve shut".
 
+## What stays in sight
+
+Under 1240 pixels wide the page scrolls, and the timeline stays at the top. These always hold:
+
+- **The plan stays put while the clock moves,** and she can still scroll wherever she likes.
+
+The ticket left these open, so they were decided here:
+
+- The plan is held in place if she has scrolled as far as its settings. A tablet can show a block's
+  name and chart above just the start of the plan, and then it's the chart that stays.
+- When the plan gets shorter, its panel keeps the room that it had on the screen, so there may be a
+  blank space below the lines.
+
 ## What's proved
 
 These hold at any moment of any night, and not just the invented one. The page works from a

@@ -1,7 +1,7 @@
 .notebook { gap: 0; padding-top: 2px; }
 .notebook :global([role="tablist"]) { flex: none; flex-wrap: wrap; margin: 0; }
 .notebook :global([role="tab"]) { font: 600 14px var(--font-heading); }
-.notebook :global([role="tabpanel"]) { margin: 0; padding: 0; }
+.notebook :global([role="tabpanel"]) { flex: auto; margin: 0; padding: 0; }
 
 /* Here the panel is at its narrowest, so the tabs close up to stay on one line. */
 @media (1240px <= width < 1400px) { .notebook :global([role="tablist"]) { column-gap: 10px; } }

@@ -1,4 +1,4 @@
-.plan { display: grid; grid-template-columns: minmax(0, 1fr); gap: 6px; padding-top: 6px; font-size: 12px; line-height: 1.35; }
+.plan { display: grid; grid-template-columns: minmax(0, 1fr); align-content: start; gap: 6px; padding-top: 6px; overflow-anchor: none; font-size: 12px; line-height: 1.35; }
 .plan .so-far { padding: 0 2px; color: var(--lantern); }
 
 .plan .budget { display: flex; flex-wrap: wrap; justify-content: space-between; gap: 0 6px; padding: 0 2px; }

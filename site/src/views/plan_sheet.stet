@@ -7,6 +7,7 @@ import ../rules/settings { Settings }
 import ../rules/units { tenths_text, water_text }
 import ../selection
 import ./plan_settings { PlanSettings }
+import ./steady_plan
 import ./typing
 
 // They're kept outside the view so that they outlast it, and no other panel can read them.
@@ -15,7 +16,7 @@ var chosen = Settings {}
 pub view PlanSheet() {
   live tonight = plan.make(player.snapshot, @chosen)
 
-  <div class="plan">
+  <div class="plan" style.min-height="{steady_plan.least_height}px">
     <PlanSettings chosen={edit @chosen}/>
     if player.now < night_minutes {
       <p class="so-far">"This covers only the night so far, to {time_text(player.now)}."</p>

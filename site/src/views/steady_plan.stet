@@ -1,0 +1,52 @@
+// Keeps the plan where it is on the screen while the clock moves.
+//
+// Two things would move it. The plan gets shorter toward dusk, which leaves less to scroll through,
+// and on a narrow screen the panels above it grow and shrink.
+import browser
+import page { Rect }
+import ../player
+
+fn box(selector: Str) -> Rect {
+  page.rect(selector) else panic("{selector} is drawn with the plan")
+}
+
+fn bottom(selector: Str) -> F64 {
+  found = box(selector)
+  found.y + found.height
+}
+
+fn window_height() -> F64 { F64(Window.size().1) }
+
+fn panel_top() -> F64 { box(".notebook").y }
+
+// A tablet can show a block's chart above the start of the plan, and then the chart comes first.
+fn is_being_read() -> Bool {
+  shows_chart = box(".inspector").y >= bottom(".timeline")
+  bottom(if shows_chart { ".plan" } else { ".plan .settings" }) <= window_height()
+}
+
+// With this height the plan reaches as far down as it did, so the scroll can stay as it is.
+pub var least_height = 0.0
+
+// Where she put the plan, if she's reading it, and where the last move of the clock left it.
+var held_at: F64? = none
+var left_at: F64? = none
+
+// A file's task starts before any view is drawn again, so it first measures the page as it was.
+task hold {
+  restart on player.now
+
+  if document.query_selector(".plan") is none { return }
+  top = panel_top()
+  has_scrolled = top != @left_at
+  if has_scrolled {
+    @held_at = if is_being_read() { top } else { none }
+  }
+
+  @least_height = max(0.0, min(bottom(".notebook .scrolls"), window_height()) - box(".plan").y)
+
+  await next_draw()
+  drift = @held_at.map(held => panel_top() - held) else 0.0
+  if drift.abs() >= 1.0 { window.scroll_by(top: drift) }
+  @left_at = panel_top()
+}
