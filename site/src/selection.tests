@@ -1,5 +1,5 @@
 // Selecting a block brings its name and chart into sight.
-import test_tabs { BrowserTab, css }
+import test_tabs { BrowserTab, css, open_tab }
 import ./driver { open_by_touch, scrub }
 import ./map_driver { plot }
 import ./sight_driver { Screen, is_in_sight, scroll_until }
@@ -41,4 +41,56 @@ test "on a short phone, tapping any stop, or Millrace anywhere, shows its name a
   }
 
   expect hidden == []
+}
+
+// Each kind of control that selects, for the longest explanation, and for a block that has none.
+const controls: List<(Text, Text)> = [
+  ("[data-plot=millrace] .title", "Millrace"),
+  ("[data-plot=ridge] .title", "Ridge"),
+  ("tr[data-block=millrace] .name", "Millrace"),
+  (".picker button:first-child", "Millrace"),
+  (".picker button:last-child", "Millrace"),
+  ("tr[data-block=heron_flat] .spell button", "Heron Flat"),
+  (".route li:first-child button", "Millrace"),
+  (".plan li:nth-child(3) button", "Walnut"),
+  (".plan li:first-child button", "Millrace"),
+]
+
+test "wherever she selects a block, and on any screen, its name and whole chart come into sight" {
+  set_time_limit(300s)
+  var hidden: List<(Int, Text)> = []
+  for screen in [
+    Screen(320, 568), Screen(568, 320), Screen(667, 375), Screen(844, 390), Screen(1024, 600),
+    Screen(1280, 500),
+  ] {
+    tab = open_at_dawn(screen)
+    for (selector, title) in controls {
+      if not tap_shows(tab, screen, css(selector), title) { hidden.push((screen.width, selector)) }
+    }
+
+    tab.tap(css("[role=tab]", showing: "For tonight"))
+    title = tab.texts(css(".lesson b"))[0]
+    if not tap_shows(tab, screen, css(".lesson:first-child"), title) {
+      hidden.push((screen.width, ".lesson"))
+    }
+
+    tab.close()
+  }
+
+  expect hidden == []
+}
+
+test "where the whole dashboard fits the window, selecting scrolls nothing" {
+  set_time_limit(120s)
+  for screen in [Screen(1280, 800), Screen(1920, 1080)] {
+    tab = open_tab("/")
+    tab.resize(screen.width, screen.height)
+    scrub(tab, 7, 0)
+    tab.click("Plan")
+    before = tab.bounding_boxes(css(".panel, .panel > header"))
+    for (selector, _) in controls {
+      tab.click(css(selector))
+      expect tab.bounding_boxes(css(".panel, .panel > header")) == before
+    }
+  }
 }
