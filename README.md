@@ -154,6 +154,8 @@ The ticket left these open, so they were decided here:
 Under 1240 pixels wide the page scrolls, and the timeline stays at the top. These always hold:
 
 - **The plan stays put while the clock moves,** and she can still scroll wherever she likes.
+- **Selecting a block brings its name and whole chart into sight** below the timeline, however long its
+  explanation is. Where the whole dashboard fits the window, it scrolls nothing.
 
 The ticket left these open, so they were decided here:
 

@@ -19,8 +19,10 @@ pub fn select_block(chosen: Block) {
   @block = chosen
   @spell_start = none
 
-  // On a small screen, the answer would otherwise appear out of sight.
+  // On a small screen, the answer would otherwise appear out of sight. If the panel is too tall
+  // to show all of it, its top matters most.
   Window.scroll_into_view("inspector")
+  Window.scroll_into_view("inspector-header")
 }
 
 pub fn select_spell(chosen: Spell) {

@@ -1,4 +1,4 @@
-.inspector { scroll-margin-top: 76px; }
+.inspector, .inspector > header { scroll-margin-top: 76px; }
 h2 small { margin-left: 4px; font-family: var(--font-sans); font-weight: 400; }
 .inspector > header { flex-wrap: wrap; align-items: center; min-height: 24px; }
 .halves { display: grid; flex: 1; grid-template-columns: minmax(0, 6fr) minmax(0, 5fr); gap: 14px; min-height: 0; }
@@ -9,4 +9,6 @@ h2 small { margin-left: 4px; font-family: var(--font-sans); font-weight: 400; }
 .picker button { padding: 2px 9px; border: 1px solid var(--tone); border-radius: 12px; font-size: 11px; white-space: nowrap; color: var(--tone); }
 .picker button[aria-pressed="true"] { background: var(--tone); font-weight: 600; color: var(--night); }
 
+/* The chart grows with the explanation beside it, but has to fit below the timeline and its name. */
+@media (width < 1240px) { .record :global(.chart) { max-height: max(190px, 100dvh - 150px); } }
 @media (width < 640px) { .halves { grid-template-columns: minmax(0, 1fr); } }

@@ -30,7 +30,7 @@ pub view Inspector() {
   live block = selection.block
 
   <section id="inspector" class="panel inspector">
-    <header>
+    <header id="inspector-header">
       <h2>{@block.label()} <small>" {@block.variety} · {@block.stage.label}"</small></h2>
       <SpellPicker/>
     </header>
