@@ -1,9 +1,9 @@
 // Whatever the keyboard reaches comes into sight.
 import test_tabs { BoundingBox, BrowserTab, css, role, wait }
-import ./driver { open_at }
+import ./driver { clock_text, open_at }
 import ./map_driver { plot }
 import ./rules/estate { Block }
-import ./sight_driver { Screen, is_in_sight, is_inside }
+import ./sight_driver { Screen, clear_part, is_in_sight, is_inside, scroll_until }
 
 with test_tabs
 
@@ -88,4 +88,108 @@ test "going back from the log to the map's switch, the focus is never behind the
 
   expect reached.has("Chapel cold spell from 05:05") and reached.has("A3 Sun Trap Chardonnay")
   expect hidden == []
+}
+
+// The page's own controls are in sight anywhere on the screen. A panel's have to be clear of the
+// timeline, and of the edges of a list that scrolls. What's too tall for that has to show in part.
+fn shows_focus(tab: BrowserTab, screen: Screen) -> Bool {
+  box = tab.bounding_box(focused)
+  if tab.count(css(".panel :focus")) == 0 { return is_inside(box, screen.whole()) }
+  var rooms: List<BoundingBox> = [clear_part(tab, screen)]
+  list = css(".scrolls:has(:focus)")
+  if tab.count(list) > 0 { rooms.push(tab.bounding_box(list)) }
+  rooms.all(room => if box.height > room.height {
+    box.overlaps(room)
+  } else {
+    is_inside(box, room)
+  })
+}
+
+// Goes through the whole page by Tab and back again, and names what had the focus out of sight.
+fn hidden_on_tour(screen: Screen, leaf: Str) -> List<Text> {
+  tab = open_at_dawn(screen)
+  tab.click(css("[role=tab]", showing: leaf))
+  tab.focus("Previous event")
+  var hidden: List<Text> = []
+  for (key, last) in [
+    ("tab", ".notebook li:last-child :focus"),
+    ("shift+tab", ".transport > :first-child:focus"),
+  ] {
+    while tab.count(css(last)) == 0 {
+      tab.press(key)
+      if not shows_focus(tab, screen) { hidden.push(tab.name_of(focused)) }
+    }
+  }
+
+  hidden
+}
+
+test "on a tablet, everything that Tab or Shift+Tab reaches comes into sight" {
+  set_time_limit(300s)
+  expect hidden_on_tour(Screen(1024, 600), "Radio") == []
+}
+
+test "on a phone, everything that Tab or Shift+Tab reaches comes into sight" {
+  set_time_limit(300s)
+  expect [Screen(320, 568), Screen(667, 375)].flat_map(screen => hidden_on_tour(screen, "Plan"))
+    == []
+}
+
+test "in a wide, short window, everything that Tab or Shift+Tab reaches comes into sight" {
+  set_time_limit(300s)
+  expect hidden_on_tour(Screen(1280, 500), "Plan") == []
+}
+
+test "reaching the timeline by keyboard doesn't lose her place on the page" {
+  set_time_limit(120s)
+  tab = open_at_dawn(Screen(1024, 600))
+  tab.focus(frame)
+  scroll_until(tab, css(".blocks"), 100.0)
+  before = tab.bounding_box(css(".blocks"))
+  press(tab, "shift+tab")
+  press(tab, "left")
+  expect clock_text(tab) == "06:59" and tab.bounding_box(css(".blocks")) == before
+}
+
+test "at any zoom, a block that the keyboard reaches is in sight, with its tooltip beside it" {
+  set_time_limit(300s)
+  var hidden: List<(Int, Int, Block)> = []
+  for (screen, clicks) in [
+    (Screen(1440, 900), 2), (Screen(1440, 900), 3), (Screen(320, 568), 1), (Screen(844, 390), 0),
+    (Screen(844, 390), 3),
+  ] {
+    tab = zoomed_lowest(screen, clicks)
+
+    // The blocks pass under the pointer, which mustn't take the tooltip from the keyboard.
+    tab.hover(frame)
+    tab.focus(frame)
+    for block in Block.all {
+      press(tab, "tab")
+      is_shown = map_shows(tab, block) and is_in_sight(tab, screen, words_on(block))
+      if not (is_shown and has_tip_beside(tab, block)) {
+        hidden.push((screen.width, clicks, block))
+      }
+    }
+
+    tab.close()
+  }
+
+  expect hidden == []
+}
+
+test "a block that's partly outside the map has its tooltip beside it, and a click doesn't move it" {
+  set_time_limit(120s)
+  tab = zoomed_lowest(Screen(1440, 900), 2)
+  before = tab.bounding_boxes(css(".plot .ground"))
+  map = tab.bounding_box(frame)
+  for (block, share) in [(Block.school, 0.15), (:heron_flat, 0.85)] {
+    tab.point_at(frame, map.width * share, map.height - 10.0)
+    wait(1s)
+    expect has_tip_beside(tab, block) and not map_shows(tab, block)
+    tab.pointer_down()
+    tab.pointer_up()
+    wait(1s)
+    expect tab.texts(css(".plot.chosen .title")) == [block.title]
+    expect tab.bounding_boxes(css(".plot .ground")) == before
+  }
 }

@@ -5,6 +5,10 @@ pub data Screen { width: Int, height: Int }
 
 pub fn Screen.new(width: Int, height: Int) -> Screen { Screen { width, height } }
 
+pub fn Screen.whole(self) -> BoundingBox {
+  BoundingBox { x: 0.0, y: 0.0, width: F64(@width), height: F64(@height) }
+}
+
 // A page scrolls by whole pixels, so a box may stick out by less than one.
 pub fn is_inside(inner: BoundingBox, outer: BoundingBox) -> Bool {
   outer.x - 1.0 < inner.x
@@ -17,7 +21,7 @@ pub fn is_inside(inner: BoundingBox, outer: BoundingBox) -> Bool {
 pub fn clear_part(tab: BrowserTab, screen: Screen) -> BoundingBox {
   timeline = tab.bounding_box(css(".timeline"))
   top = max(0.0, timeline.y + timeline.height)
-  BoundingBox { x: 0.0, y: top, width: F64(screen.width), height: F64(screen.height) - top }
+  BoundingBox { ..screen.whole(), y: top, height: F64(screen.height) - top }
 }
 
 // Whether all of every match is on the screen, and below the timeline.
