@@ -24,6 +24,14 @@
 
 html, body { background: var(--night); font-variant-numeric: tabular-nums; }
 
+/* Here the timeline covers the top of the window, so what's scrolled to has to stop below it. A
+   browser moving the focus heeds only the page's padding. That's left off at other times, since
+   scrolling to the timeline, which lies inside it, would then move the page. */
+@media (width < 1240px) {
+  html { --timeline-margin: 76px; }
+  html:has(.panel :focus-visible) { --timeline-margin: 0px; scroll-padding-top: 76px; }
+}
+
 /* Each condition has one color for text and outlines, and a quieter one for areas. */
 .is-danger { --tone: var(--cold); --tone-fill: #ee4d68; }
 .is-near { --tone: #f2c063; --tone-fill: #a8803a; }

@@ -80,6 +80,16 @@ test "wherever she selects a block, and on any screen, its name and whole chart 
   expect hidden == []
 }
 
+test "selecting by keyboard shows the name and whole chart too" {
+  set_time_limit(120s)
+  screen = Screen(667, 375)
+  tab = open_at_dawn(screen)
+  for target in [plot(:millrace), css(".route li:nth-child(2) button")] {
+    tab.press_in(target, "enter")
+    expect is_in_sight(tab, screen, css(".inspector :is(h2, .chart)"))
+  }
+}
+
 test "where the whole dashboard fits the window, selecting scrolls nothing" {
   set_time_limit(120s)
   for screen in [Screen(1280, 800), Screen(1920, 1080)] {

@@ -1,4 +1,4 @@
-.inspector, .inspector > header { scroll-margin-top: 76px; }
+.inspector, .inspector > header { scroll-margin-top: var(--timeline-margin, 0px); }
 h2 small { margin-left: 4px; font-family: var(--font-sans); font-weight: 400; }
 .inspector > header { flex-wrap: wrap; align-items: center; min-height: 24px; }
 .halves { display: grid; flex: 1; grid-template-columns: minmax(0, 6fr) minmax(0, 5fr); gap: 14px; min-height: 0; }
