@@ -156,6 +156,8 @@ Under 1240 pixels wide the page scrolls, and the timeline stays at the top. Thes
 - **The plan stays put while the clock moves,** and she can still scroll wherever she likes.
 - **Selecting a block brings its name and whole chart into sight** below the timeline, however long its
   explanation is. Where the whole dashboard fits the window, it scrolls nothing.
+- **Whatever the keyboard reaches comes into sight.** The zoomed map moves to show such a block, at the
+  same zoom, with its tooltip beside it. Clicking a block doesn't move the map.
 
 The ticket left these open, so they were decided here:
 
@@ -163,6 +165,9 @@ The ticket left these open, so they were decided here:
   name and chart above just the start of the plan, and then it's the chart that stays.
 - When the plan gets shorter, its panel keeps the room that it had on the screen, so there may be a
   blank space below the lines.
+- A block that the keyboard reaches goes as near to the middle of the map as its edges allow. It keeps
+  the tooltip until she moves the pointer over a block. If it's too big to show whole, its name and
+  temperature show.
 
 ## What's proved
 

@@ -64,6 +64,7 @@ test "the zoomed map moves to show each block that the keyboard reaches" {
   for block in Block.all.reversed() {
     press(tab, "shift+tab")
     expect tab.is_focused(plot(block)) and map_shows(tab, block) and has_tip_beside(tab, block)
+    expect is_inside(tab.bounding_box(frame), tab.bounding_box(css(".zoomable-picture")))
     if block == :sink {
       expect tab.texts(words_on(block)) == ["The Sink", "−5.5°"]
       expect tab.texts(role(:tooltip)) == ["Lowest −5.5° at 06:05"]
@@ -156,7 +157,7 @@ test "at any zoom, a block that the keyboard reaches is in sight, with its toolt
   var hidden: List<(Int, Int, Block)> = []
   for (screen, clicks) in [
     (Screen(1440, 900), 2), (Screen(1440, 900), 3), (Screen(320, 568), 1), (Screen(844, 390), 0),
-    (Screen(844, 390), 3),
+    (Screen(844, 390), 2), (Screen(844, 390), 3),
   ] {
     tab = zoomed_lowest(screen, clicks)
 
@@ -165,7 +166,9 @@ test "at any zoom, a block that the keyboard reaches is in sight, with its toolt
     tab.focus(frame)
     for block in Block.all {
       press(tab, "tab")
-      is_shown = map_shows(tab, block) and is_in_sight(tab, screen, words_on(block))
+      is_shown = map_shows(tab, block)
+        and is_in_sight(tab, screen, words_on(block))
+        and is_in_sight(tab, screen, css(".floating-panel"))
       if not (is_shown and has_tip_beside(tab, block)) {
         hidden.push((screen.width, clicks, block))
       }

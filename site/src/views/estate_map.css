@@ -3,6 +3,9 @@
 .map > :global(div:not(.floating-panel)) { flex: 1; min-height: 0; }
 svg { clip-path: inset(2px) view-box; }
 
+/* For the keyboard the map doesn't glide, so that the page scrolls to where the block ends up. */
+.map:has(.plot:focus-visible) :global(.zoomable-picture) { transition: none; }
+
 /* The zoom buttons move to a corner that has no block in it. */
 .map > :global(div div:has(> button)) { inset: 6px 6px auto auto; flex-direction: column; gap: 2px; }
 .map > :global(div button) { width: 24px; height: 24px; min-width: 0; min-height: 0; padding: 4px; }

@@ -1,5 +1,6 @@
 // The contour map, with the blocks, their equipment and the pond.
-import extra/zoomable { Zoomable }
+import browser
+import extra/zoomable { Zoom, Zoomable }
 import widgets/floating
 import ../map/cold_air
 import ../map/scenery
@@ -12,6 +13,7 @@ import ../rules/track { Track }
 import ../rules/units { degrees_text }
 import ../selection
 import ../story/land
+import ./layout { box }
 import ./terrain { Terrain }
 
 const pond_shape = "M-46 2C-48-20-18-30 6-26S52-14 48 8 18 30-8 28-44 22-46 2Z"
@@ -34,13 +36,41 @@ table Mode | label: Str {
   lowest   | "Lowest"
 }
 
+// The view that has a block's words as near to its middle as the map's edges allow.
+fn centered_on(block: Block, scale: F64) -> Zoom {
+  (words, picture) = (box("#words-on-{block.name}"), box(".map .zoomable-picture"))
+  half_view = 0.5 / scale
+  x = (words.x + words.width / 2.0 - picture.x) / picture.width
+  y = (words.y + words.height / 2.0 - picture.y) / picture.height
+  Zoom.new(scale, x.clamp(half_view, 1.0 - half_view), y.clamp(half_view, 1.0 - half_view))
+}
+
 pub view EstateMap() {
   var mode = Mode.now
-  var pointed: Block? = none
+  var zoom = Zoom.new()
   live pins = player.stops.map(stop => pin_place(stop.block))
 
+  // The keyboard's block keeps the tip until the pointer moves, since others may slide under that.
+  var pointed: Block? = none
+  var reached: Block? = none
+  live tipped: Block? = if @reached is some(block) { block } else { @pointed }
+
+  fn reach(block: Block) {
+    @zoom = centered_on(block, @zoom.scale)
+    @reached = block
+
+    // If the block is too tall to show all of it, its words matter most.
+    Window.scroll_into_view("plot-{block.name}")
+    Window.scroll_into_view("words-on-{block.name}")
+  }
+
+  fn hide_tip() {
+    @pointed = none
+    @reached = none
+  }
+
   <section class="panel map" class.moving={player.is_playing}>
-    <Zoomable label="Contour map of the estate" fills={true}>
+    <Zoomable label="Contour map of the estate" fills={true} zoom={edit @zoom}>
       <svg
         viewBox="0 0 {land.width} {land.depth}"
         role="group"
@@ -55,6 +85,7 @@ pub view EstateMap() {
             track={track}
             mode={@mode}
             on.point={@pointed = if value { track.block } else { none }}
+            on.reach={if value { reach(track.block) } else { @reached = none }}
           />
         }
         for index, place in @pins key index { <Pin place={place} rank={index + 1}/> }
@@ -73,8 +104,8 @@ pub view EstateMap() {
       <small><i class="dashes"></i> "0° line"</small>
       <small><i class="trail-key"></i> "Route"</small>
     </footer>
-    if @mode == :lowest and @pointed is some(block) {
-      <Tip key={block} block={block} on.dismiss={@pointed = none}/>
+    if @mode == :lowest and @tipped is some(block) {
+      <Tip key={block} block={block} on.dismiss={hide_tip()}/>
     }
   </section>
 }
@@ -126,25 +157,42 @@ fn lowest_text(low: Lowest, track: Track) -> Text {
   "{figure}, but silent for {duration_text(track.minutes(:unknown))}"
 }
 
+const tip_height = 30.0
+
+// A tip goes below its block, or above it at the foot of the window. If the block is cut off or
+// leaves no room above, the tip goes at the bottom of the part that shows.
+fn tip_anchor(plot: Str) -> floating.Anchor {
+  (block, map) = (box(plot), box(".map .zoomable-frame"))
+  (left, right) = (max(block.x, map.x), min(block.x + block.width, map.x + map.width))
+  top = max(block.y, max(map.y, layout.bottom(".timeline") + tip_height))
+  bottom = min(block.y + block.height, min(map.y + map.height, layout.window_height() - 1.0))
+  is_clear = right - left > block.width - 1.0 and bottom - top > block.height - 1.0
+  if is_clear { :element(plot) } else { :point((left + right) / 2.0, bottom) }
+}
+
 // A `data-tip` keeps the words that it opened with, which would go stale as the night plays.
 view Tip(block: Block, on.dismiss) {
   live track: Track = player.snapshot.track(block)
+  var anchor: floating.Anchor = :element("#plot-{block.name}")
 
-  task hide_on_input {
+  task place_and_hide_on_input {
+    // By then the page has scrolled to a block that the keyboard reached, which isn't her input.
+    _ = await Window.next_frame()
+    @anchor = tip_anchor("#plot-{block.name}")
     _ = await Window.wait_for_input(true)
     await on.dismiss()
   }
 
   <floating.Panel
     id="lowest-tip"
-    anchor={:element("[data-plot={block.name}]")}
+    anchor={@anchor}
     placement={floating.Placement { align: :center }}
   >
     <div role="tooltip">{lowest_text(lowest.so_far(@track), @track)}</div>
   </floating.Panel>
 }
 
-view Plot(track: Track, mode: Mode, on.point: Bool) {
+view Plot(track: Track, mode: Mode, on.point: Bool, on.reach: Bool) {
   live block = track.block
   live outline = scenery.closed_line(land.outline(@block))
   live center = land.center(@block)
@@ -158,10 +206,12 @@ view Plot(track: Track, mode: Mode, on.point: Bool) {
   // Selecting may scroll the map out of sight, so the tip goes.
   fn select() {
     on.point(false)
+    on.reach(false)
     selection.select_block(@block)
   }
 
   <g
+    id="plot-{@block.name}"
     class="plot is-{@condition.name}"
     class.was-silent={@low?.was_silent else false}
     class.chosen={selection.block == @block}
@@ -171,8 +221,9 @@ view Plot(track: Track, mode: Mode, on.point: Bool) {
     aria-label="{@block.title} on the map: {@condition.label}{@detail}"
     on.pointerenter={on.point(true)}
     on.pointerleave={on.point(false)}
-    on.focus={on.point(true)}
-    on.blur={on.point(false)}
+    on.pointermove={on.reach(false)}
+    on.focus={on.reach(document.query_selector(".plot:focus-visible") is not none)}
+    on.blur={on.reach(false)}
     on.click={select()}
     on.keydown.enter={select()}
     on.keydown.space.prevent={select()}
@@ -180,10 +231,12 @@ view Plot(track: Track, mode: Mode, on.point: Bool) {
     <path class="ground" d={@outline}/>
     <path class="rows" d={@outline}/>
     <g transform="translate({@center.x} {@center.y})">
-      <text class="title" y="-14">{@block.title}</text>
-      <text class="degrees" y="6">
-        {@reading.map(reading => degrees_text(reading.buds)) else "?"}
-      </text>
+      <g id="words-on-{@block.name}">
+        <text class="title" y="-14">{@block.title}</text>
+        <text class="degrees" y="6">
+          {@reading.map(reading => degrees_text(reading.buds)) else "?"}
+        </text>
+      </g>
       <Machine
         block={@block}
         activity={@sample.activity}

@@ -3,19 +3,8 @@
 // Two things would move it. The plan gets shorter toward dusk, which leaves less to scroll through,
 // and on a narrow screen the panels above it grow and shrink.
 import browser
-import page { Rect }
 import ../player
-
-fn box(selector: Str) -> Rect {
-  page.rect(selector) else panic("{selector} is drawn with the plan")
-}
-
-fn bottom(selector: Str) -> F64 {
-  found = box(selector)
-  found.y + found.height
-}
-
-fn window_height() -> F64 { F64(Window.size().1) }
+import ./layout { bottom, box, window_height }
 
 fn panel_top() -> F64 { box(".notebook").y }
 
