@@ -145,6 +145,7 @@ The ticket left these open, so they were decided here:
 - The forecast and the fans are picked from lists. The water is typed, and counts once she presses
   Enter, leaves the field or touches the timeline, so that typing 951 doesn't leave 95 behind. "774.0"
   is a whole number. A refused entry gives way to the last good one, with a sentence that says why.
+- Leaving the field without typing isn't an entry, so a refusal stays. Pressing Enter again is one.
 - The settings go back to their starting values when the page is reloaded.
 - The gap inside a joined run counts for everything: it's watered, and a fan is judged on it too.
 - A sprinkler block that's under "Nothing needed" has no line, so it isn't told "Keep valve shut".
@@ -162,7 +163,8 @@ Under 1240 pixels wide the page scrolls, and the timeline stays at the top. Thes
 The ticket left these open, so they were decided here:
 
 - The plan is held in place if she has scrolled as far as its settings. A tablet can show a block's
-  name and chart above just the start of the plan, and then it's the chart that stays.
+  name and chart above just the start of the plan, and then it's the chart that stays. The log and the
+  lessons aren't held.
 - When the plan gets shorter, its panel keeps the room that it had on the screen, so there may be a
   blank space below the lines.
 - A block that the keyboard reaches goes as near to the middle of the map as its edges allow. It keeps
@@ -270,6 +272,16 @@ of the night's spells in mishaps.tests, which has to change if the story does. T
 temperatures come from the invented readings, and the weather model isn't checked against real
 frost.
 
+What stays in sight, and when an entry of water counts, depend on the browser, so none of that is
+proved. It's tested in Chromium with an emulated touch screen, and not on a real phone:
+
+| | |
+|-|-|
+| views/plan_settings.tests | Ten ways of finishing an entry leave the plan and the field agreeing, and the refusal is about her latest entry. |
+| views/steady_plan.tests | The plan stays put as the clock is dragged, jumped or played, on phones, a tablet and a wide screen. |
+| selection.tests | Each kind of control that selects a block shows its name and chart, in windows down to 320 pixels wide or high. |
+| keyboard.tests | Tab and Shift+Tab go through the whole page on four screens, and through the map at 1, 2, 4 and 8 times. |
+
 ## The code
 
 It's all in site/src.
@@ -280,7 +292,7 @@ It's all in site/src.
 | story/ | The land, the weather and the script, which invent the night when the page is built. |
 | map/ | Contour tracing, and the estimate of the air between the sensors. |
 | player.stet, selection.stet | The clock, and what's selected. Views see only the present snapshot. |
-| views/ | The panels, with their styles and page tests. |
+| views/ | The panels, with their styles and page tests. steady_plan.stet scrolls the page to hold the plan in place. |
 
 It uses Stet's look, icons, data table, zoomable, tabs, dialog, tooltips and shortcuts. It leaves
 out extra/panes, since the panels have to regroup on a tablet and a phone, which a CSS grid does,

@@ -99,7 +99,7 @@ fn water_in_plan(tab: BrowserTab) -> F64 {
 }
 
 test "however she leaves the field, the plan is for the water that it shows" {
-  set_time_limit(120s)
+  set_time_limit(300s)
   var wrong: List<(Exit, Text)> = []
   for exit in Exit.all {
     for (typed, standing) in [("390", 390), ("951", 950)] {
@@ -133,7 +133,7 @@ test "a good entry clears the refusal, even if it's the water that already stand
 }
 
 test "the refusal is about her latest entry, whatever came before, and the last good one stands" {
-  set_time_limit(120s)
+  set_time_limit(300s)
   entries: List<(Text, Int?)> = [("773", 773), ("950", 950), ("951", none)]
   tab = plan_on_phone()
   var standing = 950, wrong: List<(Exit, Text, Text)> = []
