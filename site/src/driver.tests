@@ -30,7 +30,8 @@ pub fn open_by_touch(width: Int, height: Int) -> BrowserTab {
   tab
 }
 
-// Slides a finger along the timeline from its handle to each minute in turn, and calls `look` there.
+// Slides a finger along the timeline from its handle to each minute in turn, and calls `look`
+// there.
 pub fn drag_through(tab: BrowserTab, minutes: [Int], look: fn()) {
   sky = css(".sky")
   width = tab.bounding_box(sky).width

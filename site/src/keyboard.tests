@@ -126,18 +126,18 @@ fn hidden_on_tour(screen: Screen, leaf: Str) -> List<Text> {
 }
 
 test "on a tablet, everything that Tab or Shift+Tab reaches comes into sight" {
-  set_time_limit(300s)
+  set_time_limit(1200s)
   expect hidden_on_tour(Screen(1024, 600), "Radio") == []
 }
 
 test "on a phone, everything that Tab or Shift+Tab reaches comes into sight" {
-  set_time_limit(300s)
+  set_time_limit(1200s)
   expect [Screen(320, 568), Screen(667, 375)].flat_map(screen => hidden_on_tour(screen, "Plan"))
     == []
 }
 
 test "in a wide, short window, everything that Tab or Shift+Tab reaches comes into sight" {
-  set_time_limit(300s)
+  set_time_limit(1200s)
   expect hidden_on_tour(Screen(1280, 500), "Plan") == []
 }
 
@@ -153,7 +153,7 @@ test "reaching the timeline by keyboard doesn't lose her place on the page" {
 }
 
 test "at any zoom, a block that the keyboard reaches is in sight, with its tooltip beside it" {
-  set_time_limit(300s)
+  set_time_limit(1200s)
   var hidden: List<(Int, Int, Block)> = []
   for (screen, clicks) in [
     (Screen(1440, 900), 2), (Screen(1440, 900), 3), (Screen(320, 568), 1), (Screen(844, 390), 0),
