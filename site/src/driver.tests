@@ -1,7 +1,9 @@
-// Steps that the page tests share.
-import test_tabs { BrowserTab, css, open_blank_tab, open_tab }
+// Every step and question that page tests in more than one file use.
+import test_tabs { BoundingBox, BrowserTab, css, open_blank_tab, open_tab }
 import ./rules/clock
 import ./rules/estate { Block }
+
+// The clock and the rows.
 
 pub fn scrub_to(tab: BrowserTab, now: Int) { tab.type("Time of night", "{now}") }
 
@@ -52,4 +54,79 @@ fn handle_x(minute: Int, width: F64) -> F64 {
 
 pub fn drag_to(tab: BrowserTab, hour: Int, minute: Int) {
   drag_through(tab, [clock.at(hour, minute)], () => {})
+}
+
+// The map.
+
+pub fn plot(block: Block) -> Text { css("[data-plot={block.name}]") }
+
+// A block's temperature, its color, whether it's striped for a silence, and what a screen
+// reader gets after its name and condition.
+pub fn on_map(tab: BrowserTab, block: Block) -> Text {
+  selector = "[data-plot={block.name}]"
+  var parts = tab.texts(css("{selector} .degrees"))
+  for name in ["is-danger", "is-near", "is-unknown", "is-safe", "was-silent"] {
+    if tab.count(css("{selector}.{name}")) > 0 { parts.push(name.replace("is-", "")) }
+  }
+
+  if tab.name_of(plot(block)).cut_text(". ").1 is some(detail) { parts.push(detail) }
+  parts.join(" | ")
+}
+
+// The plan.
+
+pub fn plan_lines(tab: BrowserTab) -> List<Text> {
+  List.filled_by(tab.count(css(".plan-line")), index => {
+    tab.texts(css(".plan li:nth-child({index + 1}) :is(b, .gets, .facts > *)")).join(" | ")
+  })
+}
+
+pub fn budget(tab: BrowserTab) -> Text { tab.texts(css(".budget :is(dt, dd)")).join(" ") }
+
+pub fn nothing_needed(tab: BrowserTab) -> Text { tab.texts(css(".nothing-needed p")).join("") }
+
+pub const forecast_field = "Forecast against last night"
+pub const water_field = "Water at dusk, m³"
+pub const fans_field = "Portable fans"
+
+pub fn enter_water(tab: BrowserTab, typed: Str) {
+  tab.type(water_field, typed)
+  tab.press("enter")
+}
+
+// What she can see of the page, in a window of some size.
+
+pub data Screen { width: Int, height: Int }
+
+pub fn Screen.new(width: Int, height: Int) -> Screen { Screen { width, height } }
+
+pub fn Screen.whole(self) -> BoundingBox {
+  BoundingBox { x: 0.0, y: 0.0, width: F64(@width), height: F64(@height) }
+}
+
+// A page scrolls by whole pixels, so a box may stick out by less than one.
+pub fn is_inside(inner: BoundingBox, outer: BoundingBox) -> Bool {
+  outer.x - 1.0 < inner.x
+    and outer.y - 1.0 < inner.y
+    and inner.x + inner.width < outer.x + outer.width + 1.0
+    and inner.y + inner.height < outer.y + outer.height + 1.0
+}
+
+// The part of the window that's below the timeline.
+pub fn clear_part(tab: BrowserTab, screen: Screen) -> BoundingBox {
+  timeline = tab.bounding_box(css(".timeline"))
+  top = max(0.0, timeline.y + timeline.height)
+  BoundingBox { ..screen.whole(), y: top, height: F64(screen.height) - top }
+}
+
+// Whether all of every match is on the screen, and below the timeline.
+pub fn is_in_sight(tab: BrowserTab, screen: Screen, target: Str) -> Bool {
+  clear = clear_part(tab, screen)
+  tab.bounding_boxes(target).all(box => is_inside(box, clear))
+}
+
+// Scrolls the page until the target is this far from the window's top, or as near as it will go.
+pub fn scroll_until(tab: BrowserTab, target: Str, y: F64) {
+  tab.hover(css(".hours"))
+  tab.scroll_by(css(".hours"), 0.0, tab.bounding_box(target).y - y)
 }

@@ -1,8 +1,7 @@
 // The proofs stop at the snapshot. This reads its figures back from the page all through the night,
 // and compares them with a plain model that uses none of the rules' code.
 import test_tabs { BrowserTab, css, open_tab }
-import ./driver { row_text, scrub_to }
-import ./map_driver { on_map }
+import ./driver { on_map, row_text, scrub_to }
 import ./mishaps { minutes_around, passed }
 import ./rules/clock { at, duration_text, time_text }
 import ./rules/estate { Block }

@@ -1,9 +1,9 @@
 // Whatever the keyboard reaches comes into sight.
 import test_tabs { BoundingBox, BrowserTab, css, role, wait }
-import ./driver { clock_text, open_at }
-import ./map_driver { plot }
+import ./driver {
+  Screen, clear_part, clock_text, is_in_sight, is_inside, open_at, plot, scroll_until,
+}
 import ./rules/estate { Block }
-import ./sight_driver { Screen, clear_part, is_in_sight, is_inside, scroll_until }
 
 with test_tabs
 

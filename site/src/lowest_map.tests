@@ -1,7 +1,6 @@
 // The map's switch between Now and Lowest.
 import test_tabs { BrowserTab, css, open_tab, role, wait }
-import ./driver { clock_text, open_at, scrub }
-import ./map_driver { on_map, plot }
+import ./driver { clock_text, on_map, open_at, plot, scrub }
 import ./rules/equipment { Activity }
 import ./rules/estate { Block }
 

@@ -1,8 +1,9 @@
 // Reads the plan back from the page all through the night, and compares it with a plain model
 // that's written from the owner's words and uses none of the plan's code.
 import test_tabs { BrowserTab, open_tab, wait }
-import ./driver { scrub_to }
-import ./plan_driver { budget, enter_water, lines, nothing_needed }
+import ./driver {
+  budget, enter_water, fans_field, forecast_field, nothing_needed, plan_lines, scrub_to,
+}
 import ./rules/clock { duration_text, time_text }
 import ./rules/estate { Block }
 import ./rules/logbook { Reading }
@@ -114,13 +115,13 @@ fn model(evening: Evening) -> (List<Text>, Text, Text) {
 }
 
 fn set_up(tab: BrowserTab, evening: Evening) {
-  tab.type(plan_driver.forecast, difference_text(evening.forecast))
-  tab.type(plan_driver.fans, "{evening.fans}")
+  tab.type(forecast_field, difference_text(evening.forecast))
+  tab.type(fans_field, "{evening.fans}")
   enter_water(tab, "{evening.water}")
 }
 
 fn expect_plan(tab: BrowserTab, evening: Evening) {
-  expect (evening, (lines(tab), budget(tab), nothing_needed(tab))) == (evening, model(evening))
+  expect (evening, (plan_lines(tab), budget(tab), nothing_needed(tab))) == (evening, model(evening))
 }
 
 test "scrubbed back and forth, with every forecast, the plan agrees with a plain model" {

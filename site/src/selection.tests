@@ -1,8 +1,6 @@
 // Selecting a block brings its name and chart into sight.
 import test_tabs { BrowserTab, css, open_tab }
-import ./driver { open_by_touch, scrub }
-import ./map_driver { plot }
-import ./sight_driver { Screen, is_in_sight, scroll_until }
+import ./driver { Screen, is_in_sight, open_by_touch, plot, scroll_until, scrub }
 
 with test_tabs
 

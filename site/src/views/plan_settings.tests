@@ -1,7 +1,8 @@
 // Entering the water at dusk.
 import test_tabs { BrowserTab, css, wait }
-import ../driver { clock_text, drag_to, open_at, open_by_touch, scrub }
-import ../plan_driver { budget, enter_water, lines, water }
+import ../driver {
+  budget, clock_text, drag_to, enter_water, open_at, open_by_touch, plan_lines, scrub, water_field,
+}
 
 with test_tabs
 
@@ -18,11 +19,11 @@ fn is_refused(tab: BrowserTab) -> Bool { tab.count(css(".refusal")) > 0 }
 test "a finger on the timeline takes the water that she typed" {
   set_time_limit(120s)
   tab = plan_on_phone()
-  tab.type(water, "390")
+  tab.type(water_field, "390")
   drag_to(tab, 7, 0)
-  expect clock_text(tab) == "07:00" and tab.value(water) == "390"
+  expect clock_text(tab) == "07:00" and tab.value(water_field) == "390"
   expect budget(tab) == "Needed 774.0 m³ Planned 378.0 m³ Left 12.0 m³ Short 384.0 m³"
-  expect lines(tab)[..2] == [
+  expect plan_lines(tab)[..2] == [
     "Millrace | Portable fan and candles | 00:50–06:50 | 500.5 °·min | 396.0 m³ | Keep valve shut",
     "Heron Flat | Sprinklers | 01:30–06:45 | 383.0 °·min | 378.0 m³",
   ]
@@ -31,9 +32,9 @@ test "a finger on the timeline takes the water that she typed" {
 test "a finger on the timeline refuses too much water" {
   set_time_limit(120s)
   tab = plan_on_phone()
-  tab.type(water, "951")
+  tab.type(water_field, "951")
   drag_to(tab, 7, 0)
-  expect tab.value(water) == "950" and is_refused(tab) and budget(tab) == full_pond
+  expect tab.value(water_field) == "950" and is_refused(tab) and budget(tab) == full_pond
 }
 
 test "typing 951 slowly as the night plays never leaves 95" {
@@ -41,16 +42,16 @@ test "typing 951 slowly as the night plays never leaves 95" {
   tab = plan_on_phone()
   tab.set_frame_rate(5)
   tab.tap("Play")
-  tab.type(water, "")
+  tab.type(water_field, "")
   for key in ["9", "5", "1"] {
     tab.press(key)
     wait(1s)
     expect not budget(tab).contains("Short") and not is_refused(tab)
   }
 
-  expect tab.value(water) == "951"
+  expect tab.value(water_field) == "951"
   tab.press("enter")
-  expect tab.value(water) == "950" and is_refused(tab) and tab.is_visible("Pause")
+  expect tab.value(water_field) == "950" and is_refused(tab) and tab.is_visible("Pause")
   drag_to(tab, 7, 0)
   expect budget(tab) == full_pond
 }
@@ -105,9 +106,9 @@ test "however she leaves the field, the plan is for the water that it shows" {
     for (typed, standing) in [("390", 390), ("951", 950)] {
       tab = plan_on_phone()
       scrub(tab, 7, 0)
-      tab.type(water, typed)
+      tab.type(water_field, typed)
       leave(tab, exit)
-      if tab.value(water) != "{standing}" or water_in_plan(tab).round() != F64(standing) {
+      if tab.value(water_field) != "{standing}" or water_in_plan(tab).round() != F64(standing) {
         wrong.push((exit, typed))
       }
 
@@ -141,11 +142,12 @@ test "the refusal is about her latest entry, whatever came before, and the last 
     for first in entries {
       for second in entries {
         for (typed, accepted) in [entries[0], first, second] {
-          tab.type(water, typed)
+          tab.type(water_field, typed)
           leave(tab, exit)
           standing = accepted else standing
           if is_refused(tab) != (accepted is none) { wrong.push((exit, first.0, second.0)) }
-          expect tab.value(water) == "{standing}" and water_in_plan(tab).round() == F64(standing)
+          expect tab.value(water_field) == "{standing}"
+            and water_in_plan(tab).round() == F64(standing)
         }
       }
     }
@@ -157,14 +159,14 @@ test "the refusal is about her latest entry, whatever came before, and the last 
 test "a refusal stays until she enters something else" {
   set_time_limit(120s)
   tab = plan_on_phone()
-  tab.type(water, "951")
+  tab.type(water_field, "951")
   tab.key_down("enter")
   tab.key_repeat("enter")
   tab.key_up("enter")
   expect is_refused(tab)
   drag_to(tab, 7, 0)
   expect is_refused(tab)
-  tab.type(water, "950")
+  tab.type(water_field, "950")
   expect is_refused(tab)
 }
 
@@ -175,7 +177,7 @@ test "the click that leaves a refused entry still selects its line" {
   tab = open_at(7, 0)
   tab.resize(1440, 900)
   tab.click("Plan")
-  tab.type(water, "951")
+  tab.type(water_field, "951")
   tab.point_at(css(".plan li:first-child button"), 100.0, 20.0)
   tab.pointer_down()
   tab.pointer_up()
@@ -193,10 +195,10 @@ test "a press on a line selects it and finishes the entry, however that moves th
       ("950", 950, "Orchard"),
     ] {
       line = css(".plan-line", showing: title)
-      tab.type(water, typed)
+      tab.type(water_field, typed)
       if is_finger { tab.tap(line) } else { tab.click(line) }
       expect selected(tab) == [title]
-      expect tab.value(water) == "{standing}" and water_in_plan(tab).round() == F64(standing)
+      expect tab.value(water_field) == "{standing}" and water_in_plan(tab).round() == F64(standing)
       expect is_refused(tab) == (typed != "{standing}")
     }
   }

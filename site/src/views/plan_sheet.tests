@@ -1,6 +1,8 @@
 import test_tabs { BrowserTab, css, wait }
-import ../driver { clock_text, open_at, scrub }
-import ../plan_driver { budget, enter_water, fans, forecast, lines, nothing_needed, water }
+import ../driver {
+  budget, clock_text, enter_water, fans_field, forecast_field, nothing_needed, open_at, plan_lines,
+  scrub, water_field,
+}
 import ../rules/estate { Block }
 
 with test_tabs
@@ -28,7 +30,7 @@ const whole_night: List<Text> = [
 test "the whole night's plan fits in a full pond (case 1)" {
   tab = open_plan(7, 0)
   expect budget(tab) == "Needed 774.0 m³ Planned 774.0 m³ Left 176.0 m³"
-  expect lines(tab) == whole_night
+  expect plan_lines(tab) == whole_night
   expect tab.is_visible("Nothing needed") and nothing_needed(tab) == "Ridge, Willow, The Sink"
   expect tab.count(css(".so-far")) == 0
 }
@@ -36,18 +38,21 @@ test "the whole night's plan fits in a full pond (case 1)" {
 test "a cubic meter too little costs Heron Flat all of its water (case 2)" {
   tab = open_plan(7, 0)
   enter_water(tab, "774")
-  expect budget(tab) == "Needed 774.0 m³ Planned 774.0 m³ Left 0.0 m³" and lines(tab) == whole_night
+  expect budget(tab) == "Needed 774.0 m³ Planned 774.0 m³ Left 0.0 m³"
+    and plan_lines(tab) == whole_night
 
   enter_water(tab, "773")
   var expected = whole_night
   expected[1] = "Heron Flat | Portable fan | 01:30–06:45 | 383.0 °·min | 378.0 m³ | Keep valve shut"
   expected[9] = "Chapel | Candles | 03:40–06:35 | 33.5 °·min"
   short_budget = "Needed 774.0 m³ Planned 396.0 m³ Left 377.0 m³ Short 1.0 m³"
-  expect budget(tab) == short_budget and lines(tab) == expected
+  expect budget(tab) == short_budget and plan_lines(tab) == expected
 
   for refused in ["951", "−1", "-1", "77.5", ""] {
     enter_water(tab, refused)
-    expect budget(tab) == short_budget and lines(tab) == expected and tab.value(water) == "773"
+    expect budget(tab) == short_budget
+      and plan_lines(tab) == expected
+      and tab.value(water_field) == "773"
     expect tab.is_visible("Water at dusk is a whole number from 0 to 950. It's still 773 m³.")
   }
 
@@ -60,15 +65,15 @@ test "a refused entry leaves nothing behind, though it's typed key by key as the
   tab = open_plan(3, 0)
   enter_water(tab, "773")
   tab.click("Play")
-  tab.type(water, "")
+  tab.type(water_field, "")
   for key in ["7", "7", ".", "5"] {
     tab.press(key)
     wait(200ms)
   }
 
-  expect tab.value(water) == "77.5"
+  expect tab.value(water_field) == "77.5"
   tab.click("Pause")
-  expect tab.value(water) == "773"
+  expect tab.value(water_field) == "773"
 }
 
 // All the words of the other panels.
@@ -80,24 +85,24 @@ test "a smaller need still fits, and the settings change nothing outside the pla
   tab = open_plan(7, 0)
   before = outside_plan(tab)
   enter_water(tab, "390")
-  tab.type(fans, "0")
+  tab.type(fans_field, "0")
   var expected = whole_night
   expected[0] = "Millrace | Candles | 00:50–06:50 | 500.5 °·min | 396.0 m³ | Keep valve shut"
   expected[7] = "Fox Gully | Candles | 02:25–06:45 | 107.5 °·min | 3 h 35 silent"
   expected[9] = "Chapel | Candles | 03:40–06:35 | 33.5 °·min"
-  expect lines(tab) == expected
+  expect plan_lines(tab) == expected
   expect budget(tab) == "Needed 774.0 m³ Planned 378.0 m³ Left 12.0 m³ Short 384.0 m³"
   expect tab.texts(css(".ledger .total dd")) == ["950.0"]
 
-  tab.type(forecast, "−4.0°")
+  tab.type(forecast_field, "−4.0°")
   expect outside_plan(tab) == before
 }
 
 test "a night two degrees colder outlasts the pond (case 4)" {
   tab = open_plan(7, 0)
-  tab.type(forecast, "−2.0°")
+  tab.type(forecast_field, "−2.0°")
   expect budget(tab) == "Needed at least 1016.5 m³ Planned 500.5 m³ Left 449.5 m³ Short 66.5 m³"
-  shown = lines(tab)
+  shown = plan_lines(tab)
   expect shown[..3] == [
     "Millrace | Sprinklers | 23:25 onward | 1190.0 °·min | 500.5 m³",
     "Heron Flat | Portable fan and candles | 23:50 onward | 1013.0 °·min | 516.0 m³ | Keep valve shut",
@@ -115,8 +120,8 @@ test "a night two degrees colder outlasts the pond (case 4)" {
 
 test "a night four degrees warmer still protects the silent blocks (case 5)" {
   tab = open_plan(7, 0)
-  tab.type(forecast, "+4.0°")
-  expect lines(tab) == [
+  tab.type(forecast_field, "+4.0°")
+  expect plan_lines(tab) == [
     "Fox Gully | Candles | 03:10–06:45 | 107.5 °·min | 3 h 35 silent",
     "Orchard | Candles | 22:30–22:50 | 10.0 °·min | 20 min silent",
     "Millrace | Sprinklers | 06:10–06:15 | 0.0 °·min | 5.5 m³",
@@ -131,7 +136,7 @@ test "scrubbed back, it covers only the night so far (case 6)" {
   scrub(tab, 3, 0)
   expect tab.is_visible("This covers only the night so far, to 03:00.")
   expect budget(tab) == "Needed at least 251.0 m³ Planned 251.0 m³ Left 699.0 m³"
-  expect lines(tab) == [
+  expect plan_lines(tab) == [
     "Millrace | Sprinklers | 00:50 onward | 33.0 °·min | 143.0 m³",
     "Orchard | Candles | 22:30–22:50 | 10.0 °·min | 20 min silent",
     "Heron Flat | Sprinklers | 01:30 onward | 9.0 °·min | 108.0 m³",
@@ -144,11 +149,11 @@ test "scrubbed back, it covers only the night so far (case 6)" {
   ]
 
   scrub(tab, 22, 30)
-  expect lines(tab).is_empty()
+  expect plan_lines(tab).is_empty()
     and nothing_needed(tab) == Block.all.map(block => block.title).join(", ")
   expect budget(tab) == "Needed 0.0 m³ Planned 0.0 m³ Left 950.0 m³"
   scrub(tab, 22, 31)
-  expect lines(tab) == ["Orchard | Candles | 22:30 onward | 0.5 °·min | 1 min silent"]
+  expect plan_lines(tab) == ["Orchard | Candles | 22:30 onward | 0.5 °·min | 1 min silent"]
 }
 
 test "selecting a line selects its block" {
@@ -160,7 +165,8 @@ test "selecting a line selects its block" {
 
 test "the forecast and the fans offer just the values that are allowed" {
   tab = open_plan(7, 0)
-  expect [forecast, water, fans].map(field => tab.value(field)) == ["0", "950", "2"]
+  expect [forecast_field, water_field, fans_field].map(field => tab.value(field))
+    == ["0", "950", "2"]
   expect tab.texts(css(".settings label:first-child option")).join(" ")
     == "−4.0° −3.5° −3.0° −2.5° −2.0° −1.5° −1.0° −0.5° 0.0° "
       + "+0.5° +1.0° +1.5° +2.0° +2.5° +3.0° +3.5° +4.0°"
@@ -169,10 +175,10 @@ test "the forecast and the fans offer just the values that are allowed" {
 
 test "the settings survive playing, scrubbing and leaving the plan" {
   tab = open_plan(7, 0)
-  tab.type(forecast, "−1.5°")
-  tab.type(fans, "5")
+  tab.type(forecast_field, "−1.5°")
+  tab.type(fans_field, "5")
   enter_water(tab, "500")
-  at_dawn = (budget(tab), lines(tab))
+  at_dawn = (budget(tab), plan_lines(tab))
 
   scrub(tab, 21, 0)
   tab.click("Radio and log")
@@ -180,14 +186,15 @@ test "the settings survive playing, scrubbing and leaving the plan" {
   tab.click("Plan")
   tab.click("Play")
   wait(1s)
-  expect clock_text(tab) == "07:00" and (budget(tab), lines(tab)) == at_dawn
-  expect [forecast, water, fans].map(field => tab.value(field)) == ["-15", "500", "5"]
+  expect clock_text(tab) == "07:00" and (budget(tab), plan_lines(tab)) == at_dawn
+  expect [forecast_field, water_field, fans_field].map(field => tab.value(field))
+    == ["-15", "500", "5"]
 }
 
 test "nothing in the plan or its tab runs past the panel's edge, at any width" {
   set_time_limit(120s)
   tab = open_plan(6, 59)
-  tab.type(forecast, "−4.0°")
+  tab.type(forecast_field, "−4.0°")
   enter_water(tab, "951")
   for width in [320, 390, 700, 1240, 1400, 1920] {
     tab.resize(width, 900)
@@ -204,7 +211,7 @@ test "on a phone, she can drag along the timeline with the plan in sight" {
   set_time_limit(120s)
   tab = open_plan(7, 0)
   tab.resize(390, 800)
-  tab.focus(fans)
+  tab.focus(fans_field)
   sky = tab.bounding_box(css(".sky"))
   tab.point_at(css(".sky"), sky.width * 0.9, 20.0)
   tab.pointer_down()

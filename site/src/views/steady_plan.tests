@@ -1,8 +1,9 @@
 // The plan stays put while the clock moves.
 import test_tabs { BrowserTab, css, wait }
-import ../driver { clock_text, drag_through, open_by_touch, scrub, scrub_to, select }
-import ../plan_driver { forecast }
-import ../sight_driver { Screen, is_in_sight, scroll_until }
+import ../driver {
+  Screen, clock_text, drag_through, forecast_field, is_in_sight, open_by_touch, scroll_until, scrub,
+  scrub_to, select,
+}
 
 with test_tabs
 
@@ -71,7 +72,7 @@ fn longest_page(screen: Screen) -> BrowserTab {
   tab = open_by_touch(screen.width, screen.height)
   select(tab, :millrace)
   tab.tap("Plan")
-  tab.type(forecast, "−4.0°")
+  tab.type(forecast_field, "−4.0°")
   tab
 }
 
