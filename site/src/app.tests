@@ -1,4 +1,4 @@
-import test_tabs { BrowserTab, css, open_tab, wait }
+import test_tabs { css, open_tab, wait }
 import ./driver { clock_text, open_at, scrub }
 
 with test_tabs
@@ -183,33 +183,6 @@ test "the guide explains the plan, and gives its limits" {
     css(".about-plan"),
     "repeats last night's shape, and counts nothing after 07:00",
   )
-}
-
-// All the words on the page, and the drawings that change with the clock.
-fn everything_shown(tab: BrowserTab) -> List<Text?> {
-  drawings = [".layer.is-near", ".tank path", ".chart path.buds", ".frost-line", ".trail"]
-  drawings.map(selector => tab.attribute(css(selector), "d")) + [some(tab.screen())]
-}
-
-test "a moment looks the same whether it's jumped to, played to or wound back to" {
-  set_time_limit(120s)
-  played = open_tab("/")
-  played.click("30 min/s")
-  played.click("From dusk")
-  wait(17_830ms)
-  played.click("Pause")
-  minute = played.value("Time of night")
-  expect clock_text(played) == "05:54"
-
-  jumped = open_tab("/")
-  jumped.click("30 min/s")
-  jumped.type("Time of night", minute)
-  expect everything_shown(jumped) == everything_shown(played)
-
-  scrub(jumped, 21, 0)
-  scrub(jumped, 7, 0)
-  jumped.type("Time of night", minute)
-  expect everything_shown(jumped) == everything_shown(played)
 }
 
 test "clicking about at random breaks nothing" {

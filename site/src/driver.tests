@@ -3,11 +3,7 @@ import test_tabs { BoundingBox, BrowserTab, css, open_blank_tab, open_tab }
 import ./rules/clock
 import ./rules/estate { Block }
 
-// The clock and the rows.
-
-pub fn scrub_to(tab: BrowserTab, now: Int) { tab.type("Time of night", "{now}") }
-
-pub fn scrub(tab: BrowserTab, hour: Int, minute: Int) { scrub_to(tab, clock.at(hour, minute)) }
+// Opening the page.
 
 pub fn open_at(hour: Int, minute: Int) -> BrowserTab {
   tab = open_tab("/")
@@ -15,30 +11,51 @@ pub fn open_at(hour: Int, minute: Int) -> BrowserTab {
   tab
 }
 
-pub fn clock_text(tab: BrowserTab) -> Text { tab.texts(css(".clock time")).join("") }
-
-// The figures in a block's row, from its stage onward.
-pub fn row_text(tab: BrowserTab, block: Block) -> Text {
-  tab.texts(css("tr[data-block={block.name}] > :not(:first-child):not(.night)")).join(" | ")
+pub fn open_in(screen: Screen, hour: Int, minute: Int) -> BrowserTab {
+  tab = open_at(hour, minute)
+  tab.resize(screen.width, screen.height)
+  tab
 }
 
-pub fn select(tab: BrowserTab, block: Block) { tab.click(css("tr[data-block={block.name}] .name")) }
-
-pub fn open_by_touch(width: Int, height: Int) -> BrowserTab {
+pub fn open_by_touch(screen: Screen) -> BrowserTab {
   tab = open_blank_tab()
   tab.add_touch_screen()
-  tab.resize(width, height)
+  tab.resize(screen.width, screen.height)
   tab.visit("/")
   tab
 }
+
+pub fn open_plan(hour: Int, minute: Int) -> BrowserTab {
+  tab = open_at(hour, minute)
+  tab.click("Plan")
+  tab
+}
+
+pub fn open_plan_by_touch(screen: Screen, hour: Int, minute: Int) -> BrowserTab {
+  tab = open_by_touch(screen)
+  scrub(tab, hour, minute)
+  tab.tap("Plan")
+  tab
+}
+
+// The clock.
+
+pub fn scrub_to(tab: BrowserTab, now: Int) { tab.type("Time of night", "{now}") }
+
+pub fn scrub(tab: BrowserTab, hour: Int, minute: Int) { scrub_to(tab, clock.at(hour, minute)) }
+
+pub fn slider_minute(tab: BrowserTab) -> Int {
+  tab.value("Time of night").to_int() else panic("the slider holds a number")
+}
+
+pub fn clock_text(tab: BrowserTab) -> Text { tab.texts(css(".clock time")).join("") }
 
 // Slides a finger along the timeline from its handle to each minute in turn, and calls `look`
 // there.
 pub fn drag_through(tab: BrowserTab, minutes: [Int], look: fn()) {
   sky = css(".sky")
   width = tab.bounding_box(sky).width
-  start = tab.value("Time of night").to_int() else panic("a slider holds a number")
-  tab.finger_down(sky, handle_x(start, width), 20.0)
+  tab.finger_down(sky, handle_x(slider_minute(tab), width), 20.0)
   for minute in minutes {
     tab.finger_move(sky, handle_x(minute, width), 20.0)
     look()
@@ -54,6 +71,23 @@ fn handle_x(minute: Int, width: F64) -> F64 {
 
 pub fn drag_to(tab: BrowserTab, hour: Int, minute: Int) {
   drag_through(tab, [clock.at(hour, minute)], () => {})
+}
+
+// The rows, and the block that's selected.
+
+// The figures in a block's row, from its stage onward.
+pub fn row_text(tab: BrowserTab, block: Block) -> Text {
+  tab.texts(css("tr[data-block={block.name}] > :not(:first-child):not(.night)")).join(" | ")
+}
+
+pub fn select(tab: BrowserTab, block: Block) { tab.click(css("tr[data-block={block.name}] .name")) }
+
+// The rows and the map both mark it, and they have to agree.
+pub fn selected(tab: BrowserTab) -> Block {
+  [code] = tab.texts(css("tr.chosen .name b")) else panic("just one row should be selected")
+  block = Block.all.first_where(named => named.code == code) else panic("no such block")
+  expect tab.texts(css(".plot.chosen .title")) == [block.title]
+  block
 }
 
 // The map.
@@ -73,7 +107,10 @@ pub fn on_map(tab: BrowserTab, block: Block) -> Text {
   parts.join(" | ")
 }
 
-// The plan.
+// The notebook, and the plan in it.
+
+// The tab whose label has these words. The lessons' label ends in a count, which changes.
+pub fn notebook_tab(words: Str) -> Text { css("[role=tab]", showing: words) }
 
 pub fn plan_lines(tab: BrowserTab) -> List<Text> {
   List.filled_by(tab.count(css(".plan-line")), index => {

@@ -3,19 +3,12 @@
 import test_tabs { BrowserTab, css, open_tab }
 import ./driver { on_map, row_text, scrub_to }
 import ./mishaps { minutes_around, passed }
+import ./readings { heard }
 import ./rules/clock { at, duration_text, time_text }
 import ./rules/estate { Block }
-import ./rules/logbook { Reading }
 import ./rules/units { degrees_text, difference_text, tenths_text, water_text }
-import ./story/night
 
 with test_tabs
-
-const reports =
-  Map.of(night.invent().readings, reading => ((reading.block, Int(reading.at)), reading))
-
-// The invented sensors report on the fives.
-fn heard(block: Block, minute: Int) -> Reading? { reports.get((block, minute - minute % 5)) }
 
 table limit(block: Block) -> Int {
   :willow or :sink                                 => -94

@@ -1,7 +1,7 @@
 // A moment looks the same however it's reached. One tab travels about the night, and wherever it
 // stops, it's compared with a new tab that went straight there.
 import test_tabs { BrowserTab, css, open_tab, wait }
-import ./driver { open_at, scrub_to, select }
+import ./driver { clock_text, notebook_tab, open_at, scrub, scrub_to, select, slider_minute }
 import ./mishaps { Mishap }
 import ./rules/clock { night_minutes }
 import ./rules/estate { Block }
@@ -13,17 +13,13 @@ data Choices { picked: Mishap, shows_lessons: Bool }
 
 fn choose(tab: BrowserTab, choices: Choices) {
   // Until the picked spell begins, the page should look as if just its block were selected.
-  if minute_of(tab) < choices.picked.from {
+  if slider_minute(tab) < choices.picked.from {
     select(tab, choices.picked.block)
   } else {
     tab.click(choices.picked.button())
   }
 
-  tab.click(css("[role=tab]", showing: if choices.shows_lessons { "For tonight" } else { "Radio" }))
-}
-
-fn minute_of(tab: BrowserTab) -> Int {
-  tab.value("Time of night").to_int() else panic("the slider holds a number")
+  tab.click(notebook_tab(if choices.shows_lessons { "For tonight" } else { "Radio" }))
 }
 
 const drawings: List<(Text, Text)> = [
@@ -40,6 +36,7 @@ const drawings: List<(Text, Text)> = [
   (".band.chosen", "x"),
   (".band.chosen", "width"),
   (".frost-line", "data-height"),
+  (".frost-line", "d"),
   (".trail", "d"),
   (".contour:nth-child(30)", "fill"),
   (".pond-water", "transform"),
@@ -61,10 +58,14 @@ fn everything_shown(tab: BrowserTab) -> List<Text> {
   shown + tones.map(tone => "{tone} {tab.count(css(tone))}")
 }
 
+fn has_every_drawing(tab: BrowserTab) -> Bool {
+  drawings.all(((selector, _)) => tab.count(css(selector)) == 1)
+}
+
 // Both tabs sort their rows by margin, so the traveler's rows have been changing places all night.
 fn expect_same_as_new_tab(traveler: BrowserTab, choices: Choices) {
   direct = open_tab("/")
-  scrub_to(direct, minute_of(traveler))
+  scrub_to(direct, slider_minute(traveler))
   direct.click("30 min/s")
   direct.click("Margin")
   choose(direct, choices)
@@ -82,10 +83,31 @@ fn set_out() -> BrowserTab {
 
 test "each drawing and color that's compared is on the page" {
   tab = open_at(4, 45)
-  expect drawings.all(((selector, _)) => tab.count(css(selector)) == 1)
+  expect has_every_drawing(tab)
   expect tones.filter(tone => tab.count(css(tone)) == 0) == [".machine-dry"]
   scrub_to(tab, night_minutes)
   expect tab.count(css(".machine-dry")) > 0
+}
+
+test "a moment looks the same whether it's jumped to, played to or wound back to" {
+  set_time_limit(120s)
+  played = open_tab("/")
+  played.click("30 min/s")
+  played.click("From dusk")
+  wait(17_830ms)
+  played.click("Pause")
+  minute = slider_minute(played)
+  expect clock_text(played) == "05:54" and has_every_drawing(played)
+
+  jumped = open_tab("/")
+  jumped.click("30 min/s")
+  scrub_to(jumped, minute)
+  expect everything_shown(jumped) == everything_shown(played)
+
+  scrub(jumped, 21, 0)
+  scrub(jumped, 7, 0)
+  scrub_to(jumped, minute)
+  expect everything_shown(jumped) == everything_shown(played)
 }
 
 test "each pause in a played night looks the same, with a spell picked and the lessons open" {
@@ -97,7 +119,7 @@ test "each pause in a played night looks the same, with a spell picked and the l
   choose(traveler, choices)
   scrub_to(traveler, 0)
   var pauses = 0
-  while minute_of(traveler) < night_minutes {
+  while slider_minute(traveler) < night_minutes {
     traveler.click("Play")
     wait(1200ms)
     if traveler.is_visible("Pause") { traveler.click("Pause") }
@@ -122,9 +144,9 @@ test "each spell looks the same when it's wound back to, stepped to or skipped t
 
     // Forward into the spell's first minute, and on to the next event.
     for key in [".", "n"] {
-      before = minute_of(traveler)
+      before = slider_minute(traveler)
       traveler.press(key)
-      expect minute_of(traveler) > before
+      expect slider_minute(traveler) > before
       expect_same_as_new_tab(traveler, choices)
     }
   }

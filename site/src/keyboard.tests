@@ -1,7 +1,8 @@
 // Whatever the keyboard reaches comes into sight.
 import test_tabs { BoundingBox, BrowserTab, css, role, wait }
 import ./driver {
-  Screen, clear_part, clock_text, is_in_sight, is_inside, open_at, plot, scroll_until,
+  Screen, clear_part, clock_text, is_in_sight, is_inside, notebook_tab, open_in, plot, scroll_until,
+  selected,
 }
 import ./rules/estate { Block }
 
@@ -10,14 +11,8 @@ with test_tabs
 const focused = css(":focus")
 const frame = css(".zoomable-frame")
 
-fn open_at_dawn(screen: Screen) -> BrowserTab {
-  tab = open_at(7, 0)
-  tab.resize(screen.width, screen.height)
-  tab
-}
-
 fn zoomed_lowest(screen: Screen, clicks: Int) -> BrowserTab {
-  tab = open_at_dawn(screen)
+  tab = open_in(screen, 7, 0)
   tab.click("Lowest")
   for _ in 0..clicks {
     tab.click("Zoom in")
@@ -72,13 +67,13 @@ test "the zoomed map moves to show each block that the keyboard reaches" {
   }
 
   expect (tab.bounding_box(css("[data-plot=ridge] .ground")).width - ridge_width).abs() < 0.01
-  expect tab.texts(css(".plot.chosen .title")) == ["Walnut"]
+  expect selected(tab) == :walnut
 }
 
 test "going back from the log to the map's switch, the focus is never behind the timeline" {
   set_time_limit(120s)
   screen = Screen(1024, 600)
-  tab = open_at_dawn(screen)
+  tab = open_in(screen, 7, 0)
   tab.click("Radio and log")
   var reached: List<Text> = [], hidden: List<Text> = []
   while not tab.is_focused("Now") {
@@ -108,8 +103,8 @@ fn shows_focus(tab: BrowserTab, screen: Screen) -> Bool {
 
 // Goes through the whole page by Tab and back again, and names what had the focus out of sight.
 fn hidden_on_tour(screen: Screen, leaf: Str) -> List<Text> {
-  tab = open_at_dawn(screen)
-  tab.click(css("[role=tab]", showing: leaf))
+  tab = open_in(screen, 7, 0)
+  tab.click(notebook_tab(leaf))
   tab.focus("Previous event")
   var hidden: List<Text> = []
   for (key, last) in [
@@ -143,7 +138,7 @@ test "in a wide, short window, everything that Tab or Shift+Tab reaches comes in
 
 test "reaching the timeline by keyboard doesn't lose her place on the page" {
   set_time_limit(120s)
-  tab = open_at_dawn(Screen(1024, 600))
+  tab = open_in(Screen(1024, 600), 7, 0)
   tab.focus(frame)
   scroll_until(tab, css(".blocks"), 100.0)
   before = tab.bounding_box(css(".blocks"))
@@ -192,7 +187,7 @@ test "a block that's partly outside the map has its tooltip beside it, and a cli
     tab.pointer_down()
     tab.pointer_up()
     wait(1s)
-    expect tab.texts(css(".plot.chosen .title")) == [block.title]
+    expect selected(tab) == block
     expect tab.bounding_boxes(css(".plot .ground")) == before
   }
 }

@@ -1,6 +1,6 @@
 // The map's switch between Now and Lowest.
 import test_tabs { BrowserTab, css, open_tab, role, wait }
-import ./driver { clock_text, on_map, open_at, plot, scrub }
+import ./driver { clock_text, notebook_tab, on_map, open_at, plot, scrub, selected }
 import ./rules/equipment { Activity }
 import ./rules/estate { Block }
 
@@ -131,7 +131,7 @@ test "a tooltip follows the pointer or the focus, and goes on Escape, on leaving
   tab.press("escape")
   expect tip(tab).is_empty()
   tab.tap(plot(:school))
-  expect tip(tab).is_empty() and tab.texts(css(".plot.chosen .title")) == ["School"]
+  expect tip(tab).is_empty() and selected(tab) == :school
 }
 
 test "the choice survives playing and selecting, but not a reload" {
@@ -139,9 +139,9 @@ test "the choice survives playing and selecting, but not a reload" {
   tab.click("Play")
   wait(1s)
   tab.click(plot(:school))
-  expect clock_text(tab) == "07:00" and tab.texts(css("tr.chosen .name b")) == ["B4"]
+  expect clock_text(tab) == "07:00" and selected(tab) == :school
   tab.press_in(plot(:willow), "enter")
-  expect tab.texts(css(".plot.chosen .title")) == ["Willow"] and mode(tab) == ["Lowest"]
+  expect selected(tab) == :willow and mode(tab) == ["Lowest"]
   tab.reload()
   expect mode(tab) == ["Now"] and on_map(tab, :millrace) == "−0.4° | safe"
 }
@@ -161,7 +161,7 @@ test "the switch works by keyboard, and doesn't pause the replay" {
 // The words and colors outside the map, and the parts of the map that follow the clock.
 fn all_but_the_blocks(tab: BrowserTab) -> List<Text> {
   outside = ":is(.top-bar, .timeline, .panel:not(.map))"
-  var shown = tab.texts(css(outside)) + tab.texts(css(".pin, .plot.chosen .title"))
+  var shown = tab.texts(css(outside)) + tab.texts(css(".pin")) + [Text(selected(tab).title)]
   for tone in ["danger", "near", "unknown", "safe"] {
     shown.push("{tab.count(css("{outside} .is-{tone}"))} {tone}")
   }
@@ -187,7 +187,7 @@ test "the switch changes nothing outside the map, nor its air, equipment, pond o
   for (hour, minute, leaf) in [(4, 45, "Plan"), (7, 0, "For tonight"), (3, 0, "Radio")] {
     for tab in [present, lowest] {
       scrub(tab, hour, minute)
-      tab.click(css("[role=tab]", showing: leaf))
+      tab.click(notebook_tab(leaf))
     }
 
     expect all_but_the_blocks(lowest) == all_but_the_blocks(present)

@@ -3,20 +3,14 @@
 import test_tabs { BrowserTab, open_tab, wait }
 import ./driver {
   budget, enter_water, fans_field, forecast_field, nothing_needed, plan_lines, scrub_to,
+  slider_minute,
 }
+import ./readings { heard }
 import ./rules/clock { duration_text, time_text }
 import ./rules/estate { Block }
-import ./rules/logbook { Reading }
 import ./rules/units { difference_text, tenths_text, water_text }
-import ./story/night
 
 with test_tabs
-
-const reports =
-  Map.of(night.invent().readings, reading => ((reading.block, Int(reading.at)), reading))
-
-// The invented sensors report on the fives.
-fn heard(block: Block, minute: Int) -> Reading? { reports.get((block, minute - minute % 5)) }
 
 data Evening { now: Int, forecast: Int, water: Int, fans: Int }
 
@@ -155,7 +149,7 @@ test "at each pause in a played night, the plan agrees with a plain model" {
     tab.click("Play")
     wait(2s)
     if tab.is_visible("Pause") { tab.click("Pause") }
-    evening.now = tab.value("Time of night").to_int() else panic("the slider holds a number")
+    evening.now = slider_minute(tab)
     expect_plan(tab, evening)
   }
 }

@@ -1,15 +1,8 @@
 // Selecting a block brings its name and chart into sight.
 import test_tabs { BrowserTab, css, open_tab }
-import ./driver { Screen, is_in_sight, open_by_touch, plot, scroll_until, scrub }
+import ./driver { Screen, is_in_sight, notebook_tab, open_plan_by_touch, plot, scroll_until, scrub }
 
 with test_tabs
-
-fn open_at_dawn(screen: Screen) -> BrowserTab {
-  tab = open_by_touch(screen.width, screen.height)
-  scrub(tab, 7, 0)
-  tab.tap("Plan")
-  tab
-}
 
 // Scrolls to the target and taps it. It's true if that shows the block's name and whole chart.
 fn tap_shows(tab: BrowserTab, screen: Screen, target: Str, title: Str) -> Bool {
@@ -23,7 +16,7 @@ test "on a short phone, tapping any stop, or Millrace anywhere, shows its name a
   set_time_limit(240s)
   var hidden: List<(Int, Text)> = []
   for screen in [Screen(375, 553), Screen(320, 568), Screen(390, 664)] {
-    tab = open_at_dawn(screen)
+    tab = open_plan_by_touch(screen, 7, 0)
     stops = tab.texts(css(".stop b")).map(title => (css(".stop", showing: title), title))
     expect stops.size == 10
     elsewhere = [
@@ -61,12 +54,12 @@ test "wherever she selects a block, and on any screen, its name and whole chart 
     Screen(320, 568), Screen(568, 320), Screen(667, 375), Screen(844, 390), Screen(1024, 600),
     Screen(1280, 500),
   ] {
-    tab = open_at_dawn(screen)
+    tab = open_plan_by_touch(screen, 7, 0)
     for (selector, title) in controls {
       if not tap_shows(tab, screen, css(selector), title) { hidden.push((screen.width, selector)) }
     }
 
-    tab.tap(css("[role=tab]", showing: "For tonight"))
+    tab.tap(notebook_tab("For tonight"))
     title = tab.texts(css(".lesson b"))[0]
     if not tap_shows(tab, screen, css(".lesson:first-child"), title) {
       hidden.push((screen.width, ".lesson"))
@@ -81,7 +74,7 @@ test "wherever she selects a block, and on any screen, its name and whole chart 
 test "selecting by keyboard shows the name and whole chart too" {
   set_time_limit(120s)
   screen = Screen(667, 375)
-  tab = open_at_dawn(screen)
+  tab = open_plan_by_touch(screen, 7, 0)
   for target in [plot(:millrace), css(".route li:nth-child(2) button")] {
     tab.press_in(target, "enter")
     expect is_in_sight(tab, screen, css(".inspector :is(h2, .chart)"))

@@ -15,7 +15,7 @@ fn millrace_with_dips(dips: [Int]) -> Need {
   need_at(600, reports(:millrace, air))
 }
 
-test "the gap in a run is watered too (case 7)" {
+test "the gap in a run is watered too" {
   joined = millrace_with_dips([at(1, 0), at(2, 0)])
   expect spans(joined) == [(at(1, 0), at(2, 5))] and joined.water == 715
 

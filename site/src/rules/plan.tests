@@ -30,7 +30,7 @@ test "a mild night needs nothing, and nor does one that has only just begun" {
   }
 }
 
-test "a fan comes with candles unless it lifts the air above the limit (case 8)" {
+test "a fan comes with candles unless it lifts the air above the limit" {
   for (air, inversion, gets, adds_candles) in [
     (-17, 15, Protection.fan, false),
     (-18, 15, Protection.fan, true),

@@ -1,5 +1,5 @@
 import test_tabs { css }
-import ../driver { open_at, row_text, scrub, scrub_to, select }
+import ../driver { open_at, row_text, scrub, scrub_to, select, selected }
 import ../mishaps
 
 with test_tabs
@@ -75,7 +75,7 @@ test "a spell is drawn at its time, and a click on it or on its row selects it" 
   style = tab.attribute(css("tr[data-block=quarry] .spell.is-danger"), "style") else ""
   expect style.contains("left: 70%") and style.contains("width: 7.5%")
   tab.click("Quarry cold spell from 04:00")
-  expect tab.texts(css("tr.chosen .name b")) == ["A4"]
+  expect selected(tab) == :quarry
   select(tab, :walnut)
   expect tab.name_of(css(".strip [aria-pressed=true]")) == "Walnut cold spell from 02:25"
 }

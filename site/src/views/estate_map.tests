@@ -1,5 +1,5 @@
 import test_tabs { BoundingBox, BrowserTab, css }
-import ../driver { open_at, scrub }
+import ../driver { open_at, scrub, selected }
 import ../story/land { Point }
 
 with test_tabs
@@ -41,11 +41,11 @@ test "the map agrees with the rows" {
 test "a block is selected on the map by the pointer or the keyboard" {
   tab = open_at(4, 45)
   tab.click("School on the map: In danger")
-  expect tab.texts(css("tr.chosen .name b")) == ["B4"]
+  expect selected(tab) == :school
   tab.press_in("Willow on the map: Safe", "enter")
-  expect tab.texts(css(".plot.chosen .title")) == ["Willow"]
+  expect selected(tab) == :willow
   tab.press_in("Ridge on the map: Safe", "space")
-  expect tab.texts(css(".plot.chosen .title")) == ["Ridge"]
+  expect selected(tab) == :ridge
 }
 
 // How far a point is outside a block, going by the side that it's furthest beyond. It's negative

@@ -1,5 +1,5 @@
 import test_tabs { css }
-import ../driver { open_at, scrub }
+import ../driver { open_at, scrub, selected }
 
 with test_tabs
 
@@ -20,7 +20,7 @@ test "lessons appear as things go wrong, and lead to their blocks" {
     == ["162.5 m³ of water wasted", "Silent sensor, 20 min", "Late start, 5 min"]
   expect tab.is_visible("Test the fan by day, and start when the buds reach −0.1°.")
   tab.click(css(".lesson b", text: "Willow"))
-  expect tab.texts(css("tr.chosen .name b")) == ["C3"]
+  expect selected(tab) == :willow
 }
 
 test "a fan is advised only where there was warm air for it" {

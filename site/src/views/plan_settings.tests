@@ -1,7 +1,8 @@
 // Entering the water at dusk.
 import test_tabs { BrowserTab, css, wait }
 import ../driver {
-  budget, clock_text, drag_to, enter_water, open_at, open_by_touch, plan_lines, scrub, water_field,
+  Screen, budget, clock_text, drag_to, enter_water, open_by_touch, open_in, open_plan, plan_lines,
+  scrub, selected, water_field,
 }
 
 with test_tabs
@@ -9,7 +10,7 @@ with test_tabs
 const full_pond = "Needed 774.0 m³ Planned 774.0 m³ Left 176.0 m³"
 
 fn plan_on_phone() -> BrowserTab {
-  tab = open_by_touch(390, 800)
+  tab = open_by_touch(Screen(390, 800))
   tab.tap("Plan")
   tab
 }
@@ -121,8 +122,7 @@ test "however she leaves the field, the plan is for the water that it shows" {
 
 test "a good entry clears the refusal, even if it's the water that already stands" {
   set_time_limit(120s)
-  tab = open_at(7, 0)
-  tab.click("Plan")
+  tab = open_plan(7, 0)
   for (typed, refused) in [
     ("951", true), ("950", false), ("773", false), ("951", true), ("951", true), ("773", false),
   ] {
@@ -170,18 +170,15 @@ test "a refusal stays until she enters something else" {
   expect is_refused(tab)
 }
 
-fn selected(tab: BrowserTab) -> List<Text> { tab.texts(css(".plot.chosen .title")) }
-
 test "the click that leaves a refused entry still selects its line" {
   set_time_limit(120s)
-  tab = open_at(7, 0)
-  tab.resize(1440, 900)
+  tab = open_in(Screen(1440, 900), 7, 0)
   tab.click("Plan")
   tab.type(water_field, "951")
   tab.point_at(css(".plan li:first-child button"), 100.0, 20.0)
   tab.pointer_down()
   tab.pointer_up()
-  expect tab.bounding_box(css(".refusal")).height > 0.0 and selected(tab) == ["Millrace"]
+  expect tab.bounding_box(css(".refusal")).height > 0.0 and selected(tab) == :millrace
 }
 
 test "a press on a line selects it and finishes the entry, however that moves the lines" {
@@ -197,7 +194,7 @@ test "a press on a line selects it and finishes the entry, however that moves th
       line = css(".plan-line", showing: title)
       tab.type(water_field, typed)
       if is_finger { tab.tap(line) } else { tab.click(line) }
-      expect selected(tab) == [title]
+      expect selected(tab).title == title
       expect tab.value(water_field) == "{standing}" and water_in_plan(tab).round() == F64(standing)
       expect is_refused(tab) == (typed != "{standing}")
     }

@@ -1,17 +1,11 @@
 import test_tabs { BrowserTab, css, wait }
 import ../driver {
-  budget, clock_text, enter_water, fans_field, forecast_field, nothing_needed, open_at, plan_lines,
-  scrub, water_field,
+  budget, clock_text, enter_water, fans_field, forecast_field, nothing_needed, open_plan,
+  plan_lines, scrub, selected, water_field,
 }
 import ../rules/estate { Block }
 
 with test_tabs
-
-fn open_plan(hour: Int, minute: Int) -> BrowserTab {
-  tab = open_at(hour, minute)
-  tab.click("Plan")
-  tab
-}
 
 const whole_night: List<Text> = [
   "Millrace | Sprinklers | 00:50–06:50 | 500.5 °·min | 396.0 m³",
@@ -27,7 +21,7 @@ const whole_night: List<Text> = [
   "Orchard | Candles | 22:30–22:50, 04:40–06:25 | 10.0 °·min | 20 min silent",
 ]
 
-test "the whole night's plan fits in a full pond (case 1)" {
+test "the whole night's plan fits in a full pond" {
   tab = open_plan(7, 0)
   expect budget(tab) == "Needed 774.0 m³ Planned 774.0 m³ Left 176.0 m³"
   expect plan_lines(tab) == whole_night
@@ -35,7 +29,7 @@ test "the whole night's plan fits in a full pond (case 1)" {
   expect tab.count(css(".so-far")) == 0
 }
 
-test "a cubic meter too little costs Heron Flat all of its water (case 2)" {
+test "a cubic meter too little costs Heron Flat all of its water" {
   tab = open_plan(7, 0)
   enter_water(tab, "774")
   expect budget(tab) == "Needed 774.0 m³ Planned 774.0 m³ Left 0.0 m³"
@@ -81,7 +75,7 @@ fn outside_plan(tab: BrowserTab) -> List<Text> {
   tab.texts(css(".top-bar, .panel:not(.notebook), [role=tab]"))
 }
 
-test "a smaller need still fits, and the settings change nothing outside the plan (case 3)" {
+test "a smaller need still fits, and the settings change nothing outside the plan" {
   tab = open_plan(7, 0)
   before = outside_plan(tab)
   enter_water(tab, "390")
@@ -98,7 +92,7 @@ test "a smaller need still fits, and the settings change nothing outside the pla
   expect outside_plan(tab) == before
 }
 
-test "a night two degrees colder outlasts the pond (case 4)" {
+test "a night two degrees colder outlasts the pond" {
   tab = open_plan(7, 0)
   tab.type(forecast_field, "−2.0°")
   expect budget(tab) == "Needed at least 1016.5 m³ Planned 500.5 m³ Left 449.5 m³ Short 66.5 m³"
@@ -118,7 +112,7 @@ test "a night two degrees colder outlasts the pond (case 4)" {
   expect shown.last() == "Ridge | Candles | 04:55–06:25 | 0.0 °·min"
 }
 
-test "a night four degrees warmer still protects the silent blocks (case 5)" {
+test "a night four degrees warmer still protects the silent blocks" {
   tab = open_plan(7, 0)
   tab.type(forecast_field, "+4.0°")
   expect plan_lines(tab) == [
@@ -128,7 +122,7 @@ test "a night four degrees warmer still protects the silent blocks (case 5)" {
   ]
 }
 
-test "scrubbed back, it covers only the night so far (case 6)" {
+test "scrubbed back, it covers only the night so far" {
   tab = open_plan(7, 0)
   scrub(tab, 6, 59)
   expect tab.is_visible("This covers only the night so far, to 06:59.")
@@ -159,7 +153,7 @@ test "scrubbed back, it covers only the night so far (case 6)" {
 test "selecting a line selects its block" {
   tab = open_plan(7, 0)
   tab.click(css(".plan-line b", text: "Chapel"))
-  expect tab.texts(css("tr.chosen .name b")) == ["A2"]
+  expect selected(tab) == :chapel
   expect tab.texts(css(".plan-line[aria-pressed=true] b")) == ["Chapel"]
 }
 

@@ -1,5 +1,5 @@
 import test_tabs { BrowserTab, css }
-import ../driver { open_at, scrub }
+import ../driver { open_at, scrub, selected }
 
 with test_tabs
 
@@ -20,7 +20,7 @@ test "a stop gives the cold that was measured there" {
   tab = open_at(4, 45)
   tab.click(css(".stop b", text: "Quarry"))
   expect tab.texts(css(".stop[aria-pressed=true] .evidence")) == ["7.5 °·min"]
-  expect tab.texts(css(".plot.chosen .title")) == ["Quarry"]
+  expect selected(tab) == :quarry
 }
 
 fn cause_and_evidence(tab: BrowserTab, title: Str) -> (Text, Text) {

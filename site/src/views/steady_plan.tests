@@ -1,8 +1,8 @@
 // The plan stays put while the clock moves.
 import test_tabs { BrowserTab, css, wait }
 import ../driver {
-  Screen, clock_text, drag_through, forecast_field, is_in_sight, open_by_touch, scroll_until, scrub,
-  scrub_to, select,
+  Screen, clock_text, drag_through, forecast_field, is_in_sight, open_by_touch, open_plan_by_touch,
+  scroll_until, scrub, scrub_to, select,
 }
 
 with test_tabs
@@ -10,9 +10,7 @@ with test_tabs
 const phones = [Screen(390, 664), Screen(360, 640), Screen(390, 800)]
 
 fn plan_under_timeline(screen: Screen, hour: Int, minute: Int) -> BrowserTab {
-  tab = open_by_touch(screen.width, screen.height)
-  scrub(tab, hour, minute)
-  tab.tap("Plan")
+  tab = open_plan_by_touch(screen, hour, minute)
   scroll_until(tab, css(".notebook"), 68.0)
   tab
 }
@@ -69,7 +67,7 @@ fn minutes_adrift(tab: BrowserTab) -> List<Int> {
 
 // Millrace has the longest explanation, and the coldest forecast has the longest plan.
 fn longest_page(screen: Screen) -> BrowserTab {
-  tab = open_by_touch(screen.width, screen.height)
+  tab = open_by_touch(screen)
   select(tab, :millrace)
   tab.tap("Plan")
   tab.type(forecast_field, "−4.0°")
