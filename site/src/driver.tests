@@ -1,5 +1,5 @@
 // Every step and question that page tests in more than one file use.
-import test_tabs { BoundingBox, BrowserTab, css, open_blank_tab, open_tab }
+import test_tabs { BoundingBox, BrowserTab, css, open_blank_tab, open_tab, wait }
 import ./rules/clock
 import ./rules/estate { Block }
 
@@ -22,6 +22,12 @@ pub fn open_by_touch(screen: Screen) -> BrowserTab {
   tab.add_touch_screen()
   tab.resize(screen.width, screen.height)
   tab.visit("/")
+  tab
+}
+
+pub fn open_lowest(hour: Int, minute: Int) -> BrowserTab {
+  tab = open_at(hour, minute)
+  tab.click("Lowest")
   tab
 }
 
@@ -92,6 +98,8 @@ pub fn selected(tab: BrowserTab) -> Block {
 
 // The map.
 
+pub const map_frame = css(".zoomable-frame")
+
 pub fn plot(block: Block) -> Text { css("[data-plot={block.name}]") }
 
 // A block's temperature, its color, whether it's striped for a silence, and what a screen
@@ -160,6 +168,12 @@ pub fn clear_part(tab: BrowserTab, screen: Screen) -> BoundingBox {
 pub fn is_in_sight(tab: BrowserTab, screen: Screen, target: Str) -> Bool {
   clear = clear_part(tab, screen)
   tab.bounding_boxes(target).all(box => is_inside(box, clear))
+}
+
+// A key may scroll the page or move the map, which takes a moment.
+pub fn press_and_settle(tab: BrowserTab, key: Str) {
+  tab.press(key)
+  wait(500ms)
 }
 
 // Scrolls the page until the target is this far from the window's top, or as near as it will go.

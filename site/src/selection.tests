@@ -1,6 +1,8 @@
 // Selecting a block brings its name and chart into sight.
 import test_tabs { BrowserTab, css, open_tab }
-import ./driver { Screen, is_in_sight, notebook_tab, open_plan_by_touch, plot, scroll_until, scrub }
+import ./driver {
+  Screen, is_in_sight, notebook_tab, open_at, open_plan_by_touch, plot, scroll_until, scrub,
+}
 
 with test_tabs
 
@@ -79,6 +81,16 @@ test "selecting by keyboard shows the name and whole chart too" {
     tab.press_in(target, "enter")
     expect is_in_sight(tab, screen, css(".inspector :is(h2, .chart)"))
   }
+}
+
+test "selecting a spell scrolls to its explanation only if that's out of sight" {
+  tab = open_at(7, 0)
+  tab.resize(1440, 900)
+  tab.click("School cold spell from 04:25")
+  expect tab.bounding_box(css("main")).y == 0.0
+  tab.resize(390, 800)
+  tab.click("Quarry cold spell from 04:00")
+  expect 0.0 < tab.bounding_box(css(".findings")).y < 800.0
 }
 
 test "where the whole dashboard fits the window, selecting scrolls nothing" {

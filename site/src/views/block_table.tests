@@ -1,6 +1,6 @@
 import test_tabs { css }
 import ../driver { open_at, row_text, scrub, scrub_to, select, selected }
-import ../mishaps
+import ../whole_night/mishaps
 
 with test_tabs
 

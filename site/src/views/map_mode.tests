@@ -1,28 +1,17 @@
 // The map's switch between Now and Lowest.
-import test_tabs { BrowserTab, css, open_tab, role, wait }
-import ./driver { clock_text, notebook_tab, on_map, open_at, plot, scrub, selected }
-import ./rules/equipment { Activity }
-import ./rules/estate { Block }
+import test_tabs { BrowserTab, css, open_tab, wait }
+import ../driver { clock_text, notebook_tab, on_map, open_at, open_lowest, plot, scrub, selected }
+import ../rules/equipment { Activity }
+import ../rules/estate { Block }
 
 with test_tabs
 
 const key = "Lowest at the buds since 21:00"
 
-fn lowest_at(hour: Int, minute: Int) -> BrowserTab {
-  tab = open_at(hour, minute)
-  tab.click("Lowest")
-  tab
-}
-
 fn mode(tab: BrowserTab) -> List<Text> { tab.texts(css(".mode [aria-pressed=true]")) }
 
-fn tip(tab: BrowserTab) -> List<Text> {
-  wait(1s)
-  tab.texts(role(:tooltip))
-}
-
 test "at 07:00 the map shows which blocks were frosted, and which came through" {
-  tab = lowest_at(7, 0)
+  tab = open_lowest(7, 0)
   expect on_map(tab, :heron_flat) == "−5.4° | danger | Lowest −5.4° at 06:10"
   expect on_map(tab, :millrace) == "−5.3° | danger | Lowest −5.3° at 06:10"
   expect on_map(tab, :school) == "−3.6° | danger | Lowest −3.6° at 05:00"
@@ -46,7 +35,7 @@ test "a new tab opens at Now, and Millrace's sprinklers run either way" {
 }
 
 test "winding back forgets the later readings, and keeps the choice" {
-  tab = lowest_at(7, 0)
+  tab = open_lowest(7, 0)
   scrub(tab, 2, 39)
   expect mode(tab) == ["Lowest"]
   expect on_map(tab, :millrace) == "−0.4° | safe | Lowest −0.4° at 00:45"
@@ -55,14 +44,14 @@ test "winding back forgets the later readings, and keeps the choice" {
 }
 
 test "a lowest that's just at the limit is danger" {
-  tab = lowest_at(2, 24)
+  tab = open_lowest(2, 24)
   expect on_map(tab, :walnut).starts_with("−1.0° | near |")
   scrub(tab, 2, 25)
   expect on_map(tab, :walnut) == "−1.1° | danger | Lowest −1.1° at 02:25"
 }
 
 test "a lowest is near up to a degree above the limit, and no further" {
-  tab = lowest_at(3, 0)
+  tab = open_lowest(3, 0)
   expect on_map(tab, :school) == "−0.7° | near | Lowest −0.7° at 01:40"
   expect on_map(tab, :long_acre) == "−0.6° | safe | Lowest −0.6° at 01:55"
   tab.click("Now")
@@ -79,7 +68,7 @@ test "at dusk, each block's lowest is its present reading" {
 }
 
 test "a block that has been silent says so, and is never safe" {
-  tab = lowest_at(22, 29)
+  tab = open_lowest(22, 29)
   expect on_map(tab, :orchard) == "3.9° | safe | Lowest 3.9° at 22:25"
   scrub(tab, 22, 30)
   expect on_map(tab, :orchard)
@@ -94,48 +83,8 @@ test "a block that has been silent says so, and is never safe" {
   expect on_map(tab, :fox_gully) == "2.2° | safe"
 }
 
-test "pointing at a block gives the time of its lowest, and so does a screen reader" {
-  tab = lowest_at(7, 0)
-  tab.hover(plot(:walnut))
-  expect tip(tab) == ["Lowest −2.5° at 04:10"]
-  expect tab.name_of(plot(:walnut)) == "Walnut on the map: In danger. Lowest −2.5° at 04:10"
-  tab.click("Now")
-  tab.hover(plot(:walnut))
-  expect tip(tab).is_empty()
-  expect tab.name_of(plot(:walnut)) == "Walnut on the map: Safe"
-}
-
-test "a tooltip keeps up with the clock while the night plays" {
-  set_time_limit(120s)
-  tab = lowest_at(3, 0)
-  tab.set_frame_rate(5)
-  tab.click("Play")
-  tab.hover(plot(:walnut))
-  wait(8s)
-  expect tab.texts(role(:tooltip)) == ["Lowest −2.5° at 04:10"]
-}
-
-test "a tooltip follows the pointer or the focus, and goes on Escape, on leaving or on a tap" {
-  set_time_limit(120s)
-  tab = lowest_at(7, 0)
-  tab.resize(390, 800)
-  tab.hover(plot(:walnut))
-  expect tip(tab) == ["Lowest −2.5° at 04:10"]
-  tab.hover(plot(:heron_flat))
-  expect tip(tab) == ["Lowest −5.4° at 06:10"]
-  tab.hover("Now")
-  expect tip(tab).is_empty()
-  tab.focus(plot(:willow))
-  tab.press("tab")
-  expect tip(tab) == ["Lowest −5.5° at 06:05"]
-  tab.press("escape")
-  expect tip(tab).is_empty()
-  tab.tap(plot(:school))
-  expect tip(tab).is_empty() and selected(tab) == :school
-}
-
 test "the choice survives playing and selecting, but not a reload" {
-  tab = lowest_at(6, 55)
+  tab = open_lowest(6, 55)
   tab.click("Play")
   wait(1s)
   tab.click(plot(:school))

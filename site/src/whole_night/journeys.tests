@@ -1,10 +1,10 @@
 // A moment looks the same however it's reached. One tab travels about the night, and wherever it
 // stops, it's compared with a new tab that went straight there.
 import test_tabs { BrowserTab, css, open_tab, wait }
-import ./driver { clock_text, notebook_tab, open_at, scrub, scrub_to, select, slider_minute }
+import ../driver { clock_text, notebook_tab, open_at, scrub, scrub_to, select, slider_minute }
+import ../rules/clock { night_minutes }
+import ../rules/estate { Block }
 import ./mishaps { Mishap }
-import ./rules/clock { night_minutes }
-import ./rules/estate { Block }
 
 with test_tabs
 

@@ -1,7 +1,7 @@
 // The invented night's readings, for the plain models that the page is compared with.
-import ./rules/estate { Block }
-import ./rules/logbook { Reading }
-import ./story/night
+import ../rules/estate { Block }
+import ../rules/logbook { Reading }
+import ../story/night
 
 const by_time =
   Map.of(night.invent().readings, reading => ((reading.block, Int(reading.at)), reading))

@@ -1,6 +1,6 @@
 // The invented night's spells, written out by hand for the page tests that go through all of it.
-import ./rules/clock { Minute, at, night_minutes, time_text }
-import ./rules/estate { Block }
+import ../rules/clock { Minute, at, night_minutes, time_text }
+import ../rules/estate { Block }
 
 // Its cause lasts until `mended`. Any of the spell after that is equipment catching up.
 pub data Mishap { block: Block, cause: Text, from: Minute, mended: Minute, until: Minute }

@@ -1,12 +1,12 @@
 // The proofs stop at the snapshot. This reads its figures back from the page all through the night,
 // and compares them with a plain model that uses none of the rules' code.
 import test_tabs { BrowserTab, css, open_tab }
-import ./driver { on_map, row_text, scrub_to }
+import ../driver { on_map, row_text, scrub_to }
+import ../rules/clock { at, duration_text, time_text }
+import ../rules/estate { Block }
+import ../rules/units { degrees_text, difference_text, tenths_text, water_text }
 import ./mishaps { minutes_around, passed }
 import ./readings { heard }
-import ./rules/clock { at, duration_text, time_text }
-import ./rules/estate { Block }
-import ./rules/units { degrees_text, difference_text, tenths_text, water_text }
 
 with test_tabs
 

@@ -1,11 +1,11 @@
 // The page shows all that has happened by the clock, and nothing later. Each test winds back from
 // dawn, so that anything left over from a later moment would show too.
 import test_tabs { BrowserTab, css }
-import ./driver { open_at, scrub_to }
+import ../driver { open_at, scrub_to }
+import ../rules/clock { at, duration_text, night_minutes, time_text }
+import ../rules/units { degrees_text, water_text }
+import ../story/night
 import ./mishaps { Mishap, minutes_around, passed }
-import ./rules/clock { at, duration_text, night_minutes, time_text }
-import ./rules/units { degrees_text, water_text }
-import ./story/night
 
 with test_tabs
 

@@ -1,14 +1,14 @@
 // Reads the plan back from the page all through the night, and compares it with a plain model
 // that's written from the owner's words and uses none of the plan's code.
 import test_tabs { BrowserTab, open_tab, wait }
-import ./driver {
+import ../driver {
   budget, enter_water, fans_field, forecast_field, nothing_needed, plan_lines, scrub_to,
   slider_minute,
 }
+import ../rules/clock { duration_text, time_text }
+import ../rules/estate { Block }
+import ../rules/units { difference_text, tenths_text, water_text }
 import ./readings { heard }
-import ./rules/clock { duration_text, time_text }
-import ./rules/estate { Block }
-import ./rules/units { difference_text, tenths_text, water_text }
 
 with test_tabs
 
