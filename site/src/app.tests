@@ -1,6 +1,9 @@
 // The page as a whole. Each panel's tests are beside it, in views/.
 import test_tabs { css, open_tab, wait }
-import ./driver { clock_text, open_at }
+import ./driver {
+  budget, clock_text, enter_water, fans_field, forecast_field, laptop, open_at, open_in, select,
+  selected, water_field,
+}
 
 with test_tabs
 
@@ -12,6 +15,23 @@ test "the page opens paused, in the thick of the night" {
 
   // Quarry and School are in danger. Chapel, Sun Trap, Walnut and Orchard are near it.
   expect tab.texts(css(".census dd")) == ["2", "4", "1", "7"]
+}
+
+test "a reload forgets the clock, the selection, the notebook's tab and the plan's settings" {
+  tab = open_in(laptop, 3, 0)
+  tab.click("Plan")
+  enter_water(tab, "250.0")
+  tab.type(forecast_field, "−1.5°")
+  tab.type(fans_field, "5")
+  select(tab, :millrace)
+  tab.reload()
+  expect clock_text(tab) == "04:45" and selected(tab) == :walnut
+  expect tab.texts(css("[role=tab][aria-selected=true]")) == ["Radio and log"]
+
+  tab.click("Plan")
+  expect [forecast_field, water_field, fans_field].map(field => tab.value(field))
+    == ["0", "950", "2"]
+  expect budget(tab) == "Needed at least 492.5 m³ Planned 492.5 m³ Left 457.5 m³"
 }
 
 test "nothing spills sideways, from a phone to a wide screen" {

@@ -145,6 +145,8 @@ pub data Screen { width: Int, height: Int }
 
 pub fn Screen.new(width: Int, height: Int) -> Screen { Screen { width, height } }
 
+pub const laptop = Screen(1440, 900)
+
 pub fn Screen.whole(self) -> BoundingBox {
   BoundingBox { x: 0.0, y: 0.0, width: F64(@width), height: F64(@height) }
 }

@@ -1,5 +1,5 @@
-import test_tabs { css }
-import ../driver { open_at, row_text, scrub, scrub_to, select, selected }
+import test_tabs { BrowserTab, css }
+import ../driver { laptop, open_at, open_in, row_text, scrub, scrub_to, select, selected }
 import ../whole_night/mishaps
 
 with test_tabs
@@ -59,6 +59,27 @@ test "in either direction, the rows run from the silent through the coldest to t
       }
     }
   }
+}
+
+fn row_order(tab: BrowserTab) -> List<Block> {
+  tab.texts(css(".name b")).filter_map(code => Block.all.first_where(block => block.code == code))
+}
+
+test "a second click on Danger or Saved puts the longest time first" {
+  tab = open_in(laptop, 7, 0)
+  tab.click("Danger")
+  tab.click("Danger")
+  expect row_order(tab) == [
+    :quarry, :walnut, :sun_trap, :millrace, :chapel, :heron_flat, :school, :cottage, :ridge,
+    :long_acre, :fox_gully, :orchard, :willow, :sink,
+  ]
+
+  tab.click("Saved")
+  tab.click("Saved")
+  expect row_order(tab)[..7]
+    == [:long_acre, :heron_flat, :school, :millrace, :cottage, :walnut, :quarry]
+  expect tab.texts(css("tr[data-block] > :last-child"))[..7]
+    == ["3 h 20", "3 h 19", "3 h 05", "3 h 00", "2 h 55", "2 h 25", "15 min"]
 }
 
 test "a small phone shows the whole of a row's equipment" {

@@ -1,5 +1,5 @@
 import test_tabs { css }
-import ../driver { clock_text, open_at, scrub, select }
+import ../driver { clock_text, laptop, open_at, open_in, scrub, select, selected }
 
 with test_tabs
 
@@ -103,4 +103,14 @@ test "an event's time takes the clock there" {
   tab = open_at(5, 0)
   tab.click(css(".explanation button", text: "02:45"))
   expect clock_text(tab) == "02:45"
+}
+
+test "going to an event from before a spell closes its explanation, and keeps its block" {
+  tab = open_in(laptop, 7, 0)
+  select(tab, :heron_flat)
+  tab.click(css(".explanation button", text: "00:25"))
+  expect clock_text(tab) == "00:25" and selected(tab) == :heron_flat
+  expect tab.has_text(css(".inspector .nothing-yet"), "No cold or silent spell here as of 00:25.")
+  scrub(tab, 7, 0)
+  expect tab.texts(css(".explanation h3")) == ["1 h 05 in danger, down to −5.4° at 06:10"]
 }

@@ -1,6 +1,6 @@
 // A block's tooltip under Lowest. map_zoom.tests has where it goes on the zoomed map.
 import test_tabs { BrowserTab, css, role, wait }
-import ../driver { open_lowest, plot, selected }
+import ../driver { laptop, open_in, open_lowest, plot, selected }
 
 with test_tabs
 
@@ -47,4 +47,18 @@ test "a tooltip follows the pointer or the focus, and goes on Escape, on leaving
   expect tip(tab).is_empty()
   tab.tap(plot(:school))
   expect tip(tab).is_empty() and selected(tab) == :school
+}
+
+test "the one tooltip goes to the pointer or the keyboard, whichever moved last" {
+  set_time_limit(120s)
+  tab = open_in(laptop, 7, 0)
+  tab.click("Lowest")
+  tab.focus(plot(:long_acre))
+  tab.press("tab")
+  expect tip(tab) == ["Lowest −2.5° at 04:10"]
+  tab.hover(plot(:heron_flat))
+  expect tip(tab) == ["Lowest −5.4° at 06:10"] and tab.is_focused(plot(:walnut))
+  tab.press("tab")
+  expect tip(tab) == ["Lowest −1.8° at 03:05, but silent for 3 h 35"]
+  expect tab.is_focused(plot(:fox_gully))
 }

@@ -1,7 +1,7 @@
 // The zoomed map moves for the keyboard, and stays where it is for the pointer.
 import test_tabs { BoundingBox, BrowserTab, css, role, wait }
 import ../driver {
-  Screen, is_in_sight, is_inside, map_frame, open_in, plot, press_and_settle, selected,
+  Screen, is_in_sight, is_inside, laptop, map_frame, open_in, plot, press_and_settle, selected,
 }
 import ../rules/estate { Block }
 
@@ -45,7 +45,7 @@ fn has_tip_beside(tab: BrowserTab, block: Block) -> Bool {
 
 test "the zoomed map moves to show each block that the keyboard reaches" {
   set_time_limit(120s)
-  tab = zoomed_lowest(Screen(1440, 900), 1)
+  tab = zoomed_lowest(laptop, 1)
   ridge_width = tab.bounding_box(css("[data-plot=ridge] .ground")).width
   for block in Block.all.reversed() {
     press_and_settle(tab, "shift+tab")
@@ -61,11 +61,22 @@ test "the zoomed map moves to show each block that the keyboard reaches" {
   expect selected(tab) == :walnut
 }
 
+test "under Now the map moves for the keyboard too, and there's no tooltip" {
+  set_time_limit(120s)
+  tab = open_in(laptop, 7, 0)
+  tab.click("Zoom in")
+  wait(1s)
+  expect not map_shows(tab, :sink)
+  press_and_settle(tab, "shift+tab")
+  expect map_shows(tab, :sink) and tab.texts(words_on(:sink)) == ["The Sink", "1.5°"]
+  expect tab.count(role(:tooltip)) == 0
+}
+
 test "at any zoom, a block that the keyboard reaches is in sight, with its tooltip beside it" {
   set_time_limit(1200s)
   var hidden: List<(Int, Int, Block)> = []
   for (screen, clicks) in [
-    (Screen(1440, 900), 2), (Screen(1440, 900), 3), (Screen(320, 568), 1), (Screen(844, 390), 0),
+    (laptop, 2), (laptop, 3), (Screen(320, 568), 1), (Screen(844, 390), 0),
     (Screen(844, 390), 2), (Screen(844, 390), 3),
   ] {
     tab = zoomed_lowest(screen, clicks)
@@ -91,7 +102,7 @@ test "at any zoom, a block that the keyboard reaches is in sight, with its toolt
 
 test "a block that's partly outside the map has its tooltip beside it, and a click doesn't move it" {
   set_time_limit(120s)
-  tab = zoomed_lowest(Screen(1440, 900), 2)
+  tab = zoomed_lowest(laptop, 2)
   before = tab.bounding_boxes(css(".plot .ground"))
   map = tab.bounding_box(map_frame)
   for (block, share) in [(Block.school, 0.15), (:heron_flat, 0.85)] {

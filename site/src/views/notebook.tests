@@ -1,5 +1,5 @@
 import test_tabs { css }
-import ../driver { open_at, scrub, selected }
+import ../driver { laptop, notebook_tab, open_at, open_in, scrub, selected }
 
 with test_tabs
 
@@ -21,6 +21,22 @@ test "lessons appear as things go wrong, and lead to their blocks" {
   expect tab.is_visible("Test the fan by day, and start when the buds reach −0.1°.")
   tab.click(css(".lesson b", text: "Willow"))
   expect selected(tab) == :willow
+}
+
+test "wasted water is the first lesson, and the rest follow the route" {
+  tab = open_in(laptop, 7, 0)
+  tab.click(notebook_tab("For tonight"))
+  (blocks, advice) = (tab.texts(css(".lesson b")), tab.texts(css(".lesson span")))
+  expect List.filled_by(8, index => "{blocks[index]}: {advice[index]}") == [
+    "Willow: Tag this valve and keep it shut. These buds bear −9.4°.",
+    "Millrace: Flush the line and its filter before dusk.",
+    "Millrace: Refill the pond, and budget it to last past sunrise.",
+    "Heron Flat: Refill the pond, and budget it to last past sunrise.",
+    "Fox Gully: Check the sensor, and send someone if it goes quiet.",
+    "Quarry: Use frost candles here. The fan has no warm air to pull down.",
+    "School: Fuel and service the fan before dusk.",
+    "Cottage: Run the fan until the open air is above −1.2°.",
+  ]
 }
 
 test "a fan is advised only where there was warm air for it" {

@@ -1,8 +1,8 @@
 // Entering the water at dusk.
 import test_tabs { BrowserTab, css, wait }
 import ../driver {
-  Screen, budget, clock_text, drag_to, enter_water, open_by_touch, open_in, open_plan, plan_lines,
-  scrub, selected, water_field,
+  Screen, budget, clock_text, drag_to, enter_water, laptop, open_by_touch, open_in, open_plan,
+  plan_lines, scrub, selected, water_field,
 }
 
 with test_tabs
@@ -120,6 +120,17 @@ test "however she leaves the field, the plan is for the water that it shows" {
   expect wrong == []
 }
 
+test "250.0 is a whole number, and typing its point doesn't step the clock" {
+  tab = open_in(laptop, 3, 0)
+  tab.click("Plan")
+  tab.type(water_field, "")
+  for key in ["2", "5", "0", ".", "0", "enter"] { tab.press(key) }
+  expect clock_text(tab) == "03:00" and tab.value(water_field) == "250" and not is_refused(tab)
+  expect budget(tab) == "Needed at least 251.0 m³ Planned 143.0 m³ Left 107.0 m³ Short 1.0 m³"
+  expect plan_lines(tab)
+    .has("Heron Flat | Portable fan | 01:30 onward | 9.0 °·min | 108.0 m³ | Keep valve shut")
+}
+
 test "a good entry clears the refusal, even if it's the water that already stands" {
   set_time_limit(120s)
   tab = open_plan(7, 0)
@@ -172,7 +183,7 @@ test "a refusal stays until she enters something else" {
 
 test "the click that leaves a refused entry still selects its line" {
   set_time_limit(120s)
-  tab = open_in(Screen(1440, 900), 7, 0)
+  tab = open_in(laptop, 7, 0)
   tab.click("Plan")
   tab.type(water_field, "951")
   tab.point_at(css(".plan li:first-child button"), 100.0, 20.0)

@@ -1,5 +1,5 @@
 import test_tabs { css }
-import ../driver { open_at, row_text, scrub, select }
+import ../driver { laptop, open_at, open_in, row_text, scrub, select }
 
 with test_tabs
 
@@ -19,6 +19,13 @@ test "the pond stays full until the first valve opens" {
   scrub(tab, 23, 52)
   expect tab.is_visible("At 1.1 m³/min, it lasts the night")
   expect tab.attribute(css(".tank path"), "d") == "M0 0H0V-9500H171V-9489H172V-9478H173V0Z"
+}
+
+test "the level is marked as low once the pond is under a fifth full" {
+  tab = open_in(laptop, 4, 16)
+  expect tab.texts(css(".pond:not(.low) .level")) == ["191.7 m³"]
+  scrub(tab, 4, 17)
+  expect tab.texts(css(".pond.low .level")) == ["189.4 m³"]
 }
 
 test "once the pond is dry, the sprinklers get no more" {

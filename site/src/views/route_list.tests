@@ -1,5 +1,5 @@
 import test_tabs { BrowserTab, css }
-import ../driver { open_at, scrub, selected }
+import ../driver { laptop, open_at, open_in, scrub, selected }
 
 with test_tabs
 
@@ -13,6 +13,19 @@ test "the route builds as the night goes on, and shrinks when it's wound back" {
     and tab.texts(css(".evidence")) == ["0 min silent"]
   scrub(tab, 22, 29)
   expect tab.count(css(".stop, .pin")) == 0 and tab.count(css(".route .nothing-yet")) == 1
+}
+
+test "the heading counts the stops, and says “so far” until sunrise" {
+  tab = open_in(laptop, 22, 29)
+  for (hour, minute, heading) in [
+    (22, 29, "0 stops so far, worst first"),
+    (22, 30, "1 stop so far, worst first"),
+    (6, 19, "10 stops so far, worst first"),
+    (6, 20, "10 stops, worst first"),
+  ] {
+    scrub(tab, hour, minute)
+    expect tab.texts(css(".route header small")) == [heading]
+  }
 }
 
 test "a stop gives the cold that was measured there" {
@@ -40,6 +53,14 @@ test "a stop names the cause that has done most harm by the clock" {
     scrub(tab, hour, minute)
     expect cause_and_evidence(tab, "Millrace") == (cause, cold)
   }
+}
+
+test "a stop opens its block's latest spell, even if it names the cause of another" {
+  tab = open_in(laptop, 6, 0)
+  expect cause_and_evidence(tab, "Millrace").0 == "Breakdown"
+  tab.click(css(".stop b", text: "Millrace"))
+  expect tab.texts(css(".picker [aria-pressed=true]")) == ["05:45–now cold spell"]
+  expect tab.texts(css(".findings b")) == ["Pond ran dry · 15 min"]
 }
 
 test "a stop names a cause in the minute that it joins the route" {

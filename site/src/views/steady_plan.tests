@@ -1,8 +1,8 @@
 // The plan stays put while the clock moves.
 import test_tabs { BrowserTab, css, wait }
 import ../driver {
-  Screen, clock_text, drag_through, forecast_field, is_in_sight, open_by_touch, open_plan_by_touch,
-  scroll_until, scrub, scrub_to, select,
+  Screen, clock_text, drag_through, forecast_field, is_in_sight, laptop, open_by_touch,
+  open_plan_by_touch, scroll_until, scrub, scrub_to, select,
 }
 
 with test_tabs
@@ -93,7 +93,7 @@ test "wherever she has scrolled the plan, and on any screen, the clock doesn't m
 
 test "on a wide screen, where the plan scrolls inside its panel, the clock doesn't move it" {
   set_time_limit(120s)
-  tab = longest_page(Screen(1440, 900))
+  tab = longest_page(laptop)
   scrub(tab, 7, 0)
   start = top_of(tab, ".settings")
   tab.scroll_by(css(".budget"), 0.0, 200.0)
