@@ -6,7 +6,6 @@ import ./route { silent_minute_weight }
 import ./runs { Run }
 import ./settings { Forecast }
 import ./track { Sample, Track }
-import ./units { Flow }
 
 pub data Need {
   block: Block,
@@ -16,13 +15,6 @@ pub data Need {
   water: Int,  // It's what all of the runs would take, in tenths of a cubic meter.
   does_fan_help: Bool,
   is_fan_enough: Bool,
-}
-
-table sprinkler_flow(block: Block) -> Flow {
-  :millrace   => 11
-  :heron_flat => 12
-  :willow     => 13
-  else        => 0
 }
 
 // How far tonight's air would be above the block's limit. It's none while the sensor was silent.
@@ -70,7 +62,7 @@ pub fn of(track: Track, forecast: Forecast) -> Need {
       max(0, -spare)
     }),
     silent_minutes: night.count(sample => sample.reading is none),
-    water: sprinkler_flow(block) * found.sum(run => run.minutes()),
+    water: block.flow * found.sum(run => run.minutes()),
     does_fan_help: found.any(run => {
       night[run.from..run.until].any(sample => fan_warming(sample) > 0)
     }),

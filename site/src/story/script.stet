@@ -5,15 +5,15 @@ import ../rules/estate { Block }
 import ../rules/logbook { Change, Note, Switch }
 
 internal const switches: List<Switch> = [
-  switch(at(23, 50), :millrace, :start(11)),
-  switch(at(0, 20), :heron_flat, :start(12)),
-  switch(at(0, 25), :willow, :start(13), "wrong valve"),
+  switch(at(23, 50), :millrace, :start(Block.millrace.flow)),
+  switch(at(0, 20), :heron_flat, :start(Block.heron_flat.flow)),
+  switch(at(0, 25), :willow, :start(Block.willow.flow), "wrong valve"),
   switch(at(1, 10), :cottage, :start(0)),
   switch(at(1, 35), :walnut, :fault, "flat battery"),
   switch(at(1, 40), :school, :start(0)),
   switch(at(1, 55), :long_acre, :start(0)),
   switch(at(2, 35), :millrace, :fault, "clogged filter"),
-  switch(at(3, 10), :millrace, :start(11), "filter cleared"),
+  switch(at(3, 10), :millrace, :start(Block.millrace.flow), "filter cleared"),
   switch(at(3, 15), :willow, :stop, "mistake noticed"),
   switch(at(3, 20), :quarry, :start(0)),
   switch(at(4, 10), :walnut, :start(0), "jump start"),

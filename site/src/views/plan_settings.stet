@@ -1,4 +1,5 @@
 // The fields for the plan's three settings.
+import ../rules/estate { pond_cubic_meters }
 import ../rules/settings { Settings }
 import ../rules/units { difference_text }
 
@@ -45,7 +46,8 @@ pub view PlanSettings(edit chosen: Settings) {
   </div>
   if @was_water_refused {
     <p class="refusal" role="alert">
-      "Water at dusk is a whole number from 0 to 950. It's still {@chosen.dusk_water} m³."
+      "Water at dusk is a whole number from 0 to {pond_cubic_meters}. "
+      "It's still {@chosen.dusk_water} m³."
     </p>
   }
 }
