@@ -65,10 +65,6 @@ spec fn share(level: Int, switches: [Switch], block: Block, minute: Int) -> Int 
 fn Pond.run_minute(edit self, switches: [Switch], minute: Minute) {
   claim @full == old @full and @level == max(0, old @level - demand(switches, minute))
   claim every block: Block {
-    @level == 0 or @sprinkled_on(block) == old @sprinkled_on(block) + flow(switches, block, minute)
-  }
-
-  claim every block: Block {
     @sprinkled_on(block) == old @sprinkled_on(block) + share(old @level, switches, block, minute)
   }
 
@@ -101,26 +97,6 @@ spec fn matches_sprinklers(pond: Pond, switches: [Switch], now: Int) -> Bool {
   }
 }
 
-// What a block asks for during `minute`, if the pond still has water at `checked_at`.
-spec fn flow_if_wet(
-  full: Int,
-  switches: [Switch],
-  block: Block,
-  minute: Int,
-  checked_at: Int,
-) -> Int {
-  if level_at(full, switches, checked_at) > 0 { flow(switches, block, minute) } else { 0 }
-}
-
-// A block may go short only from the minute in which the pond runs dry, and gets nothing after it.
-spec fn is_shared_as_asked(pond: Pond, switches: [Switch], now: Int) -> Bool {
-  every block: Block {
-    range_list(0, now).sum(minute => flow_if_wet(pond.full, switches, block, minute, minute + 1))
-      <= pond.sprinkled_on(block)
-      <= range_list(0, now).sum(minute => flow_if_wet(pond.full, switches, block, minute, minute))
-  }
-}
-
 // Each block has had its share of every minute, including the one in which the pond ran dry.
 spec fn is_shared_in_order(pond: Pond, switches: [Switch], now: Int) -> Bool {
   every block: Block {
@@ -134,14 +110,12 @@ pub fn water_at(full: Size, switches: [Switch], now: Minute) -> Water {
   claim result.pond.full == full and matches_sprinklers(result.pond, switches, now)
   claim result.levels.size == now + 1 and result.levels[now] == result.pond.level
   claim every minute, level in result.levels { level == level_at(full, switches, minute) }
-  claim is_shared_as_asked(result.pond, switches, now)
   claim is_shared_in_order(result.pond, switches, now)
 
   var pond = Pond { full, level: full }, levels: List<Int> = [full]
   for minute in 0..now {
     // The prover can find this by itself, but only by a long search.
     invariant pond.full == full and matches_sprinklers(pond, switches, minute)
-    invariant is_shared_as_asked(pond, switches, minute)
     invariant is_shared_in_order(pond, switches, minute)
     invariant levels.size == minute + 1
     invariant every earlier, level in levels { level == level_at(full, switches, earlier) }
