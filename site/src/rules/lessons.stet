@@ -12,10 +12,7 @@ pub data Lesson { block: Block, advice: Text, cost: Text }
 
 // Wasted water comes first, since every watered block pays for it. The rest follow the route.
 pub fn so_far(snapshot: Snapshot) -> List<Lesson> {
-  waste = snapshot.tracks.filter_map(track => {
-    from_waste(track, snapshot.water.pond.sprinkled_on(track.block))
-  })
-
+  waste = Block.all.filter_map(block => from_waste(snapshot, block))
   waste + route.plan(snapshot.tracks).flat_map(stop => from_spells(snapshot.track(stop.block)))
 }
 
@@ -26,28 +23,27 @@ spec fn is_waste(track: Track, water: Int) -> Bool {
   }
 }
 
-pub fn is_water_wasted(snapshot: Snapshot, block: Block) -> Bool {
-  claim result == is_waste(snapshot.track(block), snapshot.water.pond.sprinkled_on(block))
-
-  from_waste(snapshot.track(block), snapshot.water.pond.sprinkled_on(block)) is not none
-}
-
 // Sprinklers rightly start early, so it's waste only with this much margin throughout.
 const ample_margin = 40
 
-fn from_waste(track: Track, water: Int) -> Lesson? {
-  claim (result is not none) == is_waste(track, water)
+pub fn is_water_wasted(snapshot: Snapshot, block: Block) -> Bool {
+  claim result == is_waste(snapshot.track(block), snapshot.water.pond.sprinkled_on(block))
 
-  block = track.block
-  was_never_needed = track.samples.all(sample => {
-    sample.reading is some(reading) and block.stage.margin(reading.open) >= ample_margin
+  track = snapshot.track(block)
+  snapshot.water.pond.sprinkled_on(block) != 0 and track.samples.all(sample => {
+    sample.reading is some(reading) and track.block.stage.margin(reading.open) >= ample_margin
   })
+}
 
-  if water == 0 or not was_never_needed { return none }
+fn from_waste(snapshot: Snapshot, block: Block) -> Lesson? {
+  claim (result is not none)
+    == is_waste(snapshot.track(block), snapshot.water.pond.sprinkled_on(block))
+
+  if not is_water_wasted(snapshot, block) { return none }
   Lesson {
     block,
     advice: "Tag this valve and keep it shut. These buds bear {degrees_text(block.stage.limit)}.",
-    cost: "{water_text(water)} of water wasted",
+    cost: "{water_text(snapshot.water.pond.sprinkled_on(block))} of water wasted",
   }
 }
 
