@@ -7,7 +7,8 @@ import ./replay { Snapshot, dry_row_means_empty_pond, replay }
 import ./spells { Spell }
 import ./units { water_text }
 
-pub type Kind = radio | equipment | alarm | sensor
+// A start or a stop is `equipment`.
+pub type Kind = radio | equipment | fault | dry_pond | sensor
 
 // `source` is who spoke, or else the subject of the sentence that `words` finishes.
 pub data Event { at: Int, kind: Kind, block: Block?, source: Text, words: Text }
@@ -19,7 +20,7 @@ pub fn so_far(snapshot: Snapshot) -> List<Event> {
   // No switch or radio call is left out, and nor is the pond running dry.
   claim every switch in snapshot.past.switches {
     any event in result {
-      event.at == switch.at and event.block == switch.block and event.kind is :equipment | :alarm
+      event.at == switch.at and event.block == switch.block and event.kind is :equipment | :fault
     }
   }
 
@@ -31,13 +32,13 @@ pub fn so_far(snapshot: Snapshot) -> List<Event> {
 
   claim if snapshot.water.ran_dry_at() is some(minute) {
     any event in result {
-      event.at == minute and event.block is none and event.kind == :alarm
+      event.at == minute and event.block is none and event.kind == :dry_pond
     }
   }
 
   var events = snapshot.past.switches.map(switch_event)
   if snapshot.water.ran_dry_at() is some(at) {
-    events.push(Event { at, kind: :alarm, block: none, source: "Pond", words: "ran dry." })
+    events.push(Event { at, kind: :dry_pond, block: none, source: "Pond", words: "ran dry." })
   }
 
   for track in snapshot.tracks {
@@ -67,7 +68,7 @@ fn switch_event(switch: Switch) -> Event {
   }
 
   reason = if switch.reason.is_empty() { "" } else { ": {switch.reason}" }
-  kind: Kind = if switch.change == :fault { :alarm } else { :equipment }
+  kind: Kind = if switch.change == :fault { :fault } else { :equipment }
   words = "{block.equipment.name} {action}{reason}."
   Event { at: switch.at, kind, block, source: block.title, words }
 }
@@ -133,7 +134,7 @@ spec fn is_valve_behind(event: Event, snapshot: Snapshot, spell: Spell) -> Bool 
   block = event.block else return false
   causes.blames_pond(snapshot.track(spell.block), spell)
     and block.equipment == :sprinklers
-    and event.kind is not :radio | :sensor
+    and event.kind is :equipment | :fault
     and if snapshot.water.ran_dry_at() is some(minute) { event.at <= minute }
 }
 
@@ -155,10 +156,9 @@ pub proof fn pond_is_dry_by_end(log: Logbook, now: Minute, spell: Spell) {
 }
 
 fn Event.switches_sprinklers(self) -> Bool {
-  @kind is :equipment | :alarm and @block?.equipment == :sprinklers
+  @kind is :equipment | :fault and @block?.equipment == :sprinklers
 }
 
 fn Event.concerns(self, block: Block) -> Bool {
-  is_about_pond = @kind == :alarm and @block is none
-  @block == block or (is_about_pond and block.equipment == :sprinklers)
+  @block == block or (@kind == :dry_pond and block.equipment == :sprinklers)
 }

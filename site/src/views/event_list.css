@@ -6,5 +6,5 @@ b { font-weight: 600; }
 
 .kind-radio { color: #e4dcc8; }
 .kind-equipment { color: var(--water); }
-.kind-alarm { color: var(--cold); }
+.kind-fault, .kind-dry_pond { color: var(--cold); }
 .kind-sensor { color: var(--silent); }

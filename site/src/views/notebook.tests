@@ -10,6 +10,12 @@ test "the log has the newest event first, and none from after the clock" {
   expect tab.texts(css(".notebook .events p"))[0] == "Millrace sprinklers started at 1.1 m³/min."
 }
 
+test "the log marks the faults and the pond running dry" {
+  tab = open_at(7, 0)
+  expect tab.texts(css(".notebook .kind-fault button")) == ["04:20", "02:35", "01:35"]
+  expect tab.texts(css(".notebook .kind-dry_pond p")) == ["Pond ran dry."]
+}
+
 test "lessons appear as things go wrong, and lead to their blocks" {
   tab = open_at(22, 0)
   tab.click("For tonight (0)")
