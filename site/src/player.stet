@@ -21,7 +21,7 @@ pub var is_playing = false
 pub var speed = Speed.steady
 
 pub live snapshot = replay(log, @now)
-pub live stops = route.plan(@snapshot.tracks)
+pub live stops = route.so_far(@snapshot.tracks)
 
 // Moving the clock by hand pauses it, so that the chosen moment stays on the screen.
 pub fn seek(minute: Int) {

@@ -100,11 +100,11 @@ pub fn main_cause(track: Track) -> Cause? {
 
 // Every stop names a cause, and its causes' weights add up to just the weight that ranks it.
 pub proof fn accounts_for_route(log: Logbook, now: Minute, block: Block) {
-  require route.plan(replay(log, now).tracks) returns _
+  require route.so_far(replay(log, now).tracks) returns _
   require main_cause(replay(log, now).track(block)) returns _
 
   spec track = replay(log, now).track(block)
-  claim every stop in route.plan(replay(log, now).tracks) {
+  claim every stop in route.so_far(replay(log, now).tracks) {
     if stop.block == block {
       main_cause(track) is not none and so_far(track).sum(harm => harm.weight) == stop.urgency()
     }
@@ -116,7 +116,7 @@ pub proof fn accounts_for_route(log: Logbook, now: Minute, block: Block) {
 proof fn weights_add_up(track: Track, past: Logbook) {
   require is_judged_by_latest_reading(track, past)
   require so_far(track) returns _
-  claim so_far(track).sum(harm => harm.weight) == track.dose() + 5 * track.minutes(:unknown)
+  claim so_far(track).sum(harm => harm.weight) == track.cold() + 5 * track.minutes(:unknown)
 
   // Adding up cause by cause comes to the same as adding up minute by minute.
   spec blamed = causes.by_minute(track)
@@ -134,7 +134,7 @@ proof fn weights_add_up(track: Track, past: Logbook) {
     if track.samples[minute].reading is none { 0 } else { minute_weight(track, minute) }
   })
 
-  prove track.dose() == cold
+  prove track.cold() == cold
   prove track.minutes(:unknown) == silent
   prove minutes.sum(minute => minute_weight(track, minute)) == cold + 5 * silent
 }

@@ -13,7 +13,7 @@ pub data Lesson { block: Block, advice: Text, cost: Text }
 // Wasted water comes first, since every watered block pays for it. The rest follow the route.
 pub fn so_far(snapshot: Snapshot) -> List<Lesson> {
   waste = Block.all.filter_map(block => from_waste(snapshot, block))
-  waste + route.plan(snapshot.tracks).flat_map(stop => from_spells(snapshot.track(stop.block)))
+  waste + route.so_far(snapshot.tracks).flat_map(stop => from_spells(snapshot.track(stop.block)))
 }
 
 // It goes by the open air, so keeping the buds warm never makes water a waste.

@@ -12,19 +12,19 @@ fn walnut_at(now: Minute) -> Track {
 test "each elapsed minute is counted under one condition" {
   walnut = walnut_at(29)
   expect Condition.all.map(condition => walnut.minutes(condition)) == [10, 9, 5, 5]
-  expect walnut.dose() == 5 * 3 + 5 * 10
+  expect walnut.cold() == 5 * 3 + 5 * 10
   expect track.coldest(walnut.samples)?.at == 20
 }
 
 test "a reading shows at once, but adds no time until its minute is over" {
   walnut = walnut_at(10)
   expect walnut.current().condition == :danger and walnut.has_been(:danger)
-  expect (walnut.minutes(:danger), walnut.dose()) == (0, 0)
+  expect (walnut.minutes(:danger), walnut.cold()) == (0, 0)
 }
 
 test "equipment gets credit only while it runs and the sensor is heard" {
   walnut = walnut_at(40)
-  expect (walnut.running_minutes(), walnut.held_minutes()) == (13, 3)
+  expect (walnut.running_minutes(), walnut.saved_minutes()) == (13, 3)
 }
 
 test "sprinklers are dry from the very minute that the pond is, and fans run on" {

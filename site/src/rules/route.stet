@@ -6,21 +6,21 @@ import ./replay { is_judged_by_latest_reading, replay }
 import ./totals
 import ./track { Track }
 
-// `dose` is the cold that was measured below the limit, in tenths of a degree-minute.
-pub data Stop { key block: Block, dose: Int, silent_minutes: Int }
+// `cold` is what was measured below the limit, in tenths of a degree-minute.
+pub data Stop { key block: Block, cold: Int, silent_minutes: Int }
 
 // A silent block may have been freezing. So on the route and in the plan's stakes, each silent
 // minute weighs as much as one spent half a degree below the limit.
 pub const silent_minute_weight = 5
 
 pub fn Stop.urgency(self) -> Int {
-  claim result == @dose + 5 * @silent_minutes
+  claim result == @cold + 5 * @silent_minutes
 
-  @dose + silent_minute_weight * @silent_minutes
+  @cold + silent_minute_weight * @silent_minutes
 }
 
 fn stop_for(track: Track) -> Stop {
-  Stop { block: track.block, dose: track.dose(), silent_minutes: track.minutes(:unknown) }
+  Stop { block: track.block, cold: track.cold(), silent_minutes: track.minutes(:unknown) }
 }
 
 spec fn was_ever_in_doubt(track: Track) -> Bool {
@@ -29,11 +29,11 @@ spec fn was_ever_in_doubt(track: Track) -> Bool {
 
 spec fn describes(stop: Stop, track: Track) -> Bool {
   stop.block == track.block
-    and stop.dose == track.dose()
+    and stop.cold == track.cold()
     and stop.silent_minutes == track.minutes(:unknown)
 }
 
-pub fn plan(tracks: [Track]) -> List<Stop> {
+pub fn so_far(tracks: [Track]) -> List<Stop> {
   // A block is left off only if it was known to be above its limit in every minute.
   claim every track in tracks {
     if was_ever_in_doubt(track) { result.has(stop_for(track)) }
@@ -49,7 +49,7 @@ pub fn plan(tracks: [Track]) -> List<Stop> {
   // No block waits behind one that had both less cold and no more silence.
   claim every later in 0..result.size {
     every earlier in 0..later {
-      result[earlier].dose >= result[later].dose
+      result[earlier].cold >= result[later].cold
         or result[earlier].silent_minutes > result[later].silent_minutes
     }
   }
@@ -78,15 +78,15 @@ spec fn was_known_above_limit(readings: [Reading], block: Block, now: Int) -> Bo
 
 // The whole way from the logbook to the route: which blocks are on it, and with what figures.
 pub proof fn follows_readings(log: Logbook, now: Minute, block: Block) {
-  require plan(replay(log, now).tracks) returns _
+  require so_far(replay(log, now).tracks) returns _
 
-  spec stops = plan(replay(log, now).tracks)
+  spec stops = so_far(replay(log, now).tracks)
   spec readings = replay(log, now).past.readings
 
   claim stops.any(stop => stop.block == block) == not was_known_above_limit(readings, block, now)
   claim every stop in stops {
     if stop.block == block {
-      stop.dose == totals.cold(readings, block, now)
+      stop.cold == totals.cold(readings, block, now)
         and stop.silent_minutes == totals.silent_minutes(readings, block, now)
     }
   }

@@ -9,7 +9,7 @@ fn route_at(now: Minute, given: [(Block, List<Int?>)]) -> List<Block> {
     reports(block, given.first_where(pair => pair.0 == block)?.1 else [50, 50, 50, 50])
   })
 
-  plan(replay(Logbook(readings: readings), now).tracks).map(stop => stop.block)
+  so_far(replay(Logbook(readings: readings), now).tracks).map(stop => stop.block)
 }
 
 expect route_at(15, []).is_empty()

@@ -56,11 +56,11 @@ pub proof fn rows_follow_readings(log: Logbook, now: Minute, block: Block) {
   claim track.minutes(:unknown) == silent_minutes(readings, block, now)
   claim track.minutes(:danger) == danger_minutes(readings, block, now)
   claim track.minutes(:safe) == safe_minutes(readings, block, now)
-  claim track.dose() == cold(readings, block, now)
-  claim track.held_minutes() == saved_minutes(readings, track)
+  claim track.cold() == cold(readings, block, now)
+  claim track.saved_minutes() == saved_minutes(readings, track)
 
   // No minute of danger or silence is ever passed off as saved.
-  claim track.held_minutes() + track.minutes(:danger) + track.minutes(:unknown) <= now
+  claim track.saved_minutes() + track.minutes(:danger) + track.minutes(:unknown) <= now
 
   track_follows_readings(track, replay(log, now).past)
 }
@@ -70,9 +70,9 @@ proof fn track_follows_readings(track: Track, past: Logbook) {
   claim track.minutes(:unknown) == silent_minutes(past.readings, track.block, track.now())
   claim track.minutes(:danger) == danger_minutes(past.readings, track.block, track.now())
   claim track.minutes(:safe) == safe_minutes(past.readings, track.block, track.now())
-  claim track.dose() == cold(past.readings, track.block, track.now())
-  claim track.held_minutes() == saved_minutes(past.readings, track)
-  claim track.held_minutes() + track.minutes(:danger) + track.minutes(:unknown) <= track.now()
+  claim track.cold() == cold(past.readings, track.block, track.now())
+  claim track.saved_minutes() == saved_minutes(past.readings, track)
+  claim track.saved_minutes() + track.minutes(:danger) + track.minutes(:unknown) <= track.now()
 }
 
 // The counts in the top bar and on the timeline never take a silent block for a safe one.

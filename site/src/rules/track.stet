@@ -52,7 +52,7 @@ pub fn coldest(samples: [Sample]) -> Reading? {
 }
 
 // How far the buds were below their limit, added up over time, in tenths of a degree-minute.
-pub fn Track.dose(self) -> Int {
+pub fn Track.cold(self) -> Int {
   @elapsed().sum(sample => {
     reading = sample.reading else return 0
     max(0, -@block.stage.margin(reading.buds))
@@ -60,12 +60,12 @@ pub fn Track.dose(self) -> Int {
 }
 
 // Whether the equipment was keeping the buds above a limit that the open air had fallen to.
-pub fn Track.is_held(self, sample: Sample) -> Bool {
+pub fn Track.is_saved(self, sample: Sample) -> Bool {
   reading = sample.reading else return false
   sample.activity == :running and reading.open <= @block.stage.limit < reading.buds
 }
 
-pub fn Track.held_minutes(self) -> Int { @elapsed().count(sample => @is_held(sample)) }
+pub fn Track.saved_minutes(self) -> Int { @elapsed().count(sample => @is_saved(sample)) }
 
 pub fn Track.running_minutes(self) -> Int {
   @elapsed().count(sample => sample.activity == :running)

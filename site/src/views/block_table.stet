@@ -26,7 +26,7 @@ data BlockRow {
   activity: Activity,
   danger: Int,
   unknown: Int,
-  held: Int,
+  saved: Int,
 }
 
 BlockRow is fields.Fields
@@ -53,7 +53,7 @@ fn row_for(track: Track) -> BlockRow {
     activity: sample.activity,
     danger: track.minutes(:danger),
     unknown: track.minutes(:unknown),
-    held: track.held_minutes(),
+    saved: track.saved_minutes(),
   }
 }
 
@@ -67,7 +67,7 @@ const columns = [
   data_table.column("night", "The night so far", cell_class: "night", has_data: false),
   data_table.column("danger", "Danger", cell_class: "time"),
   data_table.column("unknown", "Silent", cell_class: "time"),
-  data_table.column("held", "Saved", cell_class: "time"),
+  data_table.column("saved", "Saved", cell_class: "time"),
 ]
 
 table hint(field: Str) -> Str? {
@@ -77,7 +77,7 @@ table hint(field: Str) -> Str? {
   "inversion"    => "How much warmer it is at fan height. Under 1.5°, a fan can do little"
   "danger"       => "Time at or below the limit"
   "unknown"      => "Time with no reading, which never counts as safe"
-  "held"         => "Time that equipment kept the buds above their limit while the open air wasn't"
+  "saved"        => "Time that equipment kept the buds above their limit while the open air wasn't"
   else           => none
 }
 
@@ -127,7 +127,7 @@ view Cell(row: BlockRow, field: Text) {
     "activity" => <Machine block={row.block} activity={row.activity}/>
     "danger" => <Time minutes={row.danger} tone={:danger}/>
     "unknown" => <Time minutes={row.unknown} tone={:unknown}/>
-    "held" => <Time minutes={row.held} tone={:safe}/>
+    "saved" => <Time minutes={row.saved} tone={:safe}/>
     else => <Strip track={player.snapshot.track(row.block)}/>
   }
 }

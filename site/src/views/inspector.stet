@@ -16,11 +16,11 @@ fn achievement(snapshot: Snapshot, block: Block) -> Text {
 
   water = snapshot.water.pond.sprinkled_on(block)
   used = if water > 0 { " on {water_text(water)}" } else { "" }
-  held = track.held_minutes()
-  outcome = if held == 0 {
+  saved = track.saved_minutes()
+  outcome = if saved == 0 {
     "with no danger averted so far"
   } else {
-    "and saved the buds {duration_text(held)} of danger"
+    "and saved the buds {duration_text(saved)} of danger"
   }
 
   "{block.equipment.label} ran {duration_text(track.running_minutes())}{used}, {outcome}."

@@ -7,7 +7,7 @@ import ../selection
 import ./event_list { EventList }
 import ./plan_sheet { PlanSheet }
 
-type Leaf = log | tonight | plan
+type Leaf = log | lessons | plan
 
 pub view Notebook() {
   var leaf = Leaf.log
@@ -24,7 +24,7 @@ pub view Notebook() {
       view label(item) {
         match item {
           :log => "Radio and log"
-          :tonight => "For tonight ({@learned.size})"
+          :lessons => "For tonight ({@learned.size})"
           :plan => "Plan"
         }
       }
@@ -32,7 +32,7 @@ pub view Notebook() {
     <tabs.Panel key={@leaf} id="notebook" class="scrolls">
       match @leaf {
         :log => <EventList events={events.so_far(player.snapshot).reversed()}/>
-        :tonight => <Lessons learned={@learned}/>
+        :lessons => <Lessons learned={@learned}/>
         :plan => <PlanSheet/>
       }
     </tabs.Panel>

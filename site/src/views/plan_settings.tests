@@ -7,7 +7,7 @@ import ../driver {
 
 with test_tabs
 
-const full_pond = "Needed 774.0 m³ Planned 774.0 m³ Left 176.0 m³"
+const ample_budget = "Needed 774.0 m³ Planned 774.0 m³ Left 176.0 m³"
 
 fn plan_on_phone() -> BrowserTab {
   tab = open_by_touch(Screen(390, 800))
@@ -35,7 +35,7 @@ test "a finger on the timeline refuses too much water" {
   tab = plan_on_phone()
   tab.type(water_field, "951")
   drag_to(tab, 7, 0)
-  expect tab.value(water_field) == "950" and is_refused(tab) and budget(tab) == full_pond
+  expect tab.value(water_field) == "950" and is_refused(tab) and budget(tab) == ample_budget
 }
 
 test "typing 951 slowly as the night plays never leaves 95" {
@@ -54,7 +54,7 @@ test "typing 951 slowly as the night plays never leaves 95" {
   tab.press("enter")
   expect tab.value(water_field) == "950" and is_refused(tab) and tab.is_visible("Pause")
   drag_to(tab, 7, 0)
-  expect budget(tab) == full_pond
+  expect budget(tab) == ample_budget
 }
 
 type Exit =

@@ -7,7 +7,7 @@ import ../rules/estate { Block }
 
 with test_tabs
 
-const whole_night: List<Text> = [
+const lines_at_dawn: List<Text> = [
   "Millrace | Sprinklers | 00:50–06:50 | 500.5 °·min | 396.0 m³",
   "Heron Flat | Sprinklers | 01:30–06:45 | 383.0 °·min | 378.0 m³",
   "Walnut | Fan | 01:25–06:50 | 350.5 °·min",
@@ -24,7 +24,7 @@ const whole_night: List<Text> = [
 test "the whole night's plan fits in a full pond" {
   tab = open_plan(7, 0)
   expect budget(tab) == "Needed 774.0 m³ Planned 774.0 m³ Left 176.0 m³"
-  expect plan_lines(tab) == whole_night
+  expect plan_lines(tab) == lines_at_dawn
   expect tab.is_visible("Nothing needed") and nothing_needed(tab) == "Ridge, Willow, The Sink"
   expect tab.count(css(".so-far")) == 0
 }
@@ -33,10 +33,10 @@ test "a cubic meter too little costs Heron Flat all of its water" {
   tab = open_plan(7, 0)
   enter_water(tab, "774")
   expect budget(tab) == "Needed 774.0 m³ Planned 774.0 m³ Left 0.0 m³"
-    and plan_lines(tab) == whole_night
+    and plan_lines(tab) == lines_at_dawn
 
   enter_water(tab, "773")
-  var expected = whole_night
+  var expected = lines_at_dawn
   expected[1] = "Heron Flat | Portable fan | 01:30–06:45 | 383.0 °·min | 378.0 m³ | Keep valve shut"
   expected[9] = "Chapel | Candles | 03:40–06:35 | 33.5 °·min"
   short_budget = "Needed 774.0 m³ Planned 396.0 m³ Left 377.0 m³ Short 1.0 m³"
@@ -80,7 +80,7 @@ test "a smaller need still fits, and the settings change nothing outside the pla
   before = outside_plan(tab)
   enter_water(tab, "390")
   tab.type(fans_field, "0")
-  var expected = whole_night
+  var expected = lines_at_dawn
   expected[0] = "Millrace | Candles | 00:50–06:50 | 500.5 °·min | 396.0 m³ | Keep valve shut"
   expected[7] = "Fox Gully | Candles | 02:25–06:45 | 107.5 °·min | 3 h 35 silent"
   expected[9] = "Chapel | Candles | 03:40–06:35 | 33.5 °·min"

@@ -8,7 +8,7 @@ import ../rules/units { tenths_text }
 import ../selection
 
 fn evidence(stop: Stop, track: Track) -> Text {
-  cold = "{tenths_text(stop.dose)} °·min"
+  cold = "{tenths_text(stop.cold)} °·min"
   silence = "{duration_text(stop.silent_minutes)} silent"
   if not track.has_been(:unknown) { return cold }
   if track.has_been(:danger) { "{cold}, {silence}" } else { silence }
@@ -56,8 +56,8 @@ view StopButton(rank: Int, stop: Stop, scale: Int) {
     <b>{stop.block.title}</b>
     <small>{harm.main_cause(@track)?.label else ""}</small>
     <span class="weight">
-      <i class="measured" style.width="{share(stop.dose)}%"></i>
-      <i class="assumed" style.width="{share(stop.urgency() - stop.dose)}%"></i>
+      <i class="measured" style.width="{share(stop.cold)}%"></i>
+      <i class="assumed" style.width="{share(stop.urgency() - stop.cold)}%"></i>
     </span>
     <span class="evidence">{evidence(stop, @track)}</span>
   </button>

@@ -9,7 +9,7 @@ import ./mishaps { Mishap, minutes_around, passed }
 
 with test_tabs
 
-const whole_night = night.invent()
+const invented_night = night.invent()
 
 // Each time of day that's written in these elements, as a minute of the night.
 fn times_in(tab: BrowserTab, selector: Str) -> List<Int> {
@@ -37,8 +37,8 @@ test "all night, the log and the timeline's ticks have just the events up to the
 
   // Nobody logs the sensors going silent and coming back, or the pond running dry.
   unlogged: List<Int> = [at(22, 30), at(22, 50), at(3, 10), at(6, 45), at(5, 40)]
-  switched = whole_night.switches.map(switch => Int(switch.at))
-  spoken = whole_night.notes.map(note => Int(note.at))
+  switched = invented_night.switches.map(switch => Int(switch.at))
+  spoken = invented_night.notes.map(note => Int(note.at))
   expect at_dawn.map(entry => entry.0) == (unlogged + switched + spoken).sorted().reversed()
 
   for now in minutes_around(unlogged + switched + spoken).reversed() {
@@ -72,7 +72,7 @@ test "all night, the lessons count just what has gone wrong by the clock" {
 
 fn heading_by(mishap: Mishap, now: Int) -> Text {
   length = duration_text(passed(mishap.from, mishap.until, now))
-  heard = whole_night.readings.filter(reading => {
+  heard = invented_night.readings.filter(reading => {
     reading.block == mishap.block and mishap.from <= reading.at < mishap.until and reading.at <= now
   })
 
