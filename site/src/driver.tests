@@ -100,12 +100,12 @@ pub fn selected(tab: BrowserTab) -> Block {
 
 pub const map_frame = css(".zoomable-frame")
 
-pub fn plot(block: Block) -> Text { css("[data-plot={block.name}]") }
+pub fn plot(block: Block) -> Text { css("#plot-{block.name}") }
 
 // A block's temperature, its color, whether it's striped for a silence, and what a screen
 // reader gets after its name and condition.
 pub fn on_map(tab: BrowserTab, block: Block) -> Text {
-  selector = "[data-plot={block.name}]"
+  selector = "#plot-{block.name}"
   var parts = tab.texts(css("{selector} .degrees"))
   for name in ["is-danger", "is-near", "is-unknown", "is-safe", "was-silent"] {
     if tab.count(css("{selector}.{name}")) > 0 { parts.push(name.replace("is-", "")) }

@@ -2,6 +2,7 @@
 import ./player
 import ./rules/estate { Block }
 import ./rules/spells { Spell }
+import ./views/layout
 
 pub var block = Block.walnut
 
@@ -19,10 +20,8 @@ pub fn select_block(chosen: Block) {
   @block = chosen
   @spell_start = none
 
-  // On a small screen, the answer would otherwise appear out of sight. If the panel is too tall
-  // to show all of it, its top matters most.
-  Window.scroll_into_view("inspector")
-  Window.scroll_into_view("inspector-header")
+  // On a small screen, the answer would otherwise appear out of sight.
+  layout.bring_into_sight(:inspector, :inspector_header)
 }
 
 pub fn select_spell(chosen: Spell) {

@@ -38,8 +38,8 @@ test "on a short phone, tapping any stop, or Millrace anywhere, shows its name a
 
 // Each kind of control that selects, for the longest explanation, and for a block that has none.
 const controls: List<(Text, Text)> = [
-  ("[data-plot=millrace] .title", "Millrace"),
-  ("[data-plot=ridge] .title", "Ridge"),
+  ("#plot-millrace .title", "Millrace"),
+  ("#plot-ridge .title", "Ridge"),
   ("tr[data-block=millrace] .name", "Millrace"),
   (".picker button:first-child", "Millrace"),
   (".picker button:last-child", "Millrace"),

@@ -13,7 +13,7 @@ import ../rules/track { Track }
 import ../rules/units { degrees_text }
 import ../selection
 import ../story/land
-import ./layout { box }
+import ./layout { Landmark }
 import ./terrain { Terrain }
 
 const pond_shape = "M-46 2C-48-20-18-30 6-26S52-14 48 8 18 30-8 28-44 22-46 2Z"
@@ -38,7 +38,8 @@ table Mode | label: Str {
 
 // The view that has a block's words as near to its middle as the map's edges allow.
 fn centered_on(block: Block, scale: F64) -> Zoom {
-  (words, picture) = (box("#words-on-{block.name}"), box(".map .zoomable-picture"))
+  words = Landmark.plot_words(block).box()
+  picture = Landmark.map.box(part: ".zoomable-picture")
   half_view = 0.5 / scale
   x = (words.x + words.width / 2.0 - picture.x) / picture.width
   y = (words.y + words.height / 2.0 - picture.y) / picture.height
@@ -58,10 +59,7 @@ pub view EstateMap() {
   fn reach(block: Block) {
     @zoom = centered_on(block, @zoom.scale)
     @reached = block
-
-    // If the block is too tall to show all of it, its words matter most.
-    Window.scroll_into_view("plot-{block.name}")
-    Window.scroll_into_view("words-on-{block.name}")
+    layout.bring_into_sight(:plot(block), :plot_words(block))
   }
 
   fn hide_tip() {
@@ -69,7 +67,7 @@ pub view EstateMap() {
     @reached = none
   }
 
-  <section class="panel map" class.moving={player.is_playing}>
+  <section id={Landmark.map.id()} class="panel map" class.moving={player.is_playing}>
     <Zoomable label="Contour map of the estate" fills={true} zoom={edit @zoom}>
       <svg
         viewBox="0 0 {land.width} {land.depth}"
@@ -161,24 +159,24 @@ const tip_height = 30.0
 
 // A tip goes below its block, or above it at the foot of the window. If the block is cut off or
 // leaves no room above, the tip goes at the bottom of the part that shows.
-fn tip_anchor(plot: Str) -> floating.Anchor {
-  (block, map) = (box(plot), box(".map .zoomable-frame"))
+fn tip_anchor(plot: Landmark) -> floating.Anchor {
+  (block, map) = (plot.box(), Landmark.map.box(part: ".zoomable-frame"))
   (left, right) = (max(block.x, map.x), min(block.x + block.width, map.x + map.width))
-  top = max(block.y, max(map.y, layout.bottom(".timeline") + tip_height))
+  top = max(block.y, max(map.y, Landmark.timeline.bottom() + tip_height))
   bottom = min(block.y + block.height, min(map.y + map.height, layout.window_height() - 1.0))
   is_clear = right - left > block.width - 1.0 and bottom - top > block.height - 1.0
-  if is_clear { :element(plot) } else { :point((left + right) / 2.0, bottom) }
+  if is_clear { :element(plot.selector()) } else { :point((left + right) / 2.0, bottom) }
 }
 
 // A `data-tip` keeps the words that it opened with, which would go stale as the night plays.
 view Tip(block: Block, on.dismiss) {
   live track: Track = player.snapshot.track(block)
-  var anchor: floating.Anchor = :element("#plot-{block.name}")
+  var anchor: floating.Anchor = :element(Landmark.plot(block).selector())
 
   task place_and_hide_on_input {
     // By then the page has scrolled to a block that the keyboard reached, which isn't her input.
     _ = await Window.next_frame()
-    @anchor = tip_anchor("#plot-{block.name}")
+    @anchor = tip_anchor(:plot(block))
     _ = await Window.wait_for_input(true)
     await on.dismiss()
   }
@@ -211,11 +209,10 @@ view Plot(track: Track, mode: Mode, on.point: Bool, on.reach: Bool) {
   }
 
   <g
-    id="plot-{@block.name}"
+    id={Landmark.plot(@block).id()}
     class="plot is-{@condition.name}"
     class.was-silent={@low?.was_silent else false}
     class.chosen={selection.block == @block}
-    data-plot={@block.name}
     role="button"
     tabindex="0"
     aria-label="{@block.title} on the map: {@condition.label}{@detail}"
@@ -231,7 +228,7 @@ view Plot(track: Track, mode: Mode, on.point: Bool, on.reach: Bool) {
     <path class="ground" d={@outline}/>
     <path class="rows" d={@outline}/>
     <g transform="translate({@center.x} {@center.y})">
-      <g id="words-on-{@block.name}">
+      <g id={Landmark.plot_words(@block).id()}>
         <text class="title" y="-14">{@block.title}</text>
         <text class="degrees" y="6">
           {@reading.map(reading => degrees_text(reading.buds)) else "?"}

@@ -35,7 +35,7 @@ test "the map agrees with the rows" {
   expect tab.texts(css(".plot.is-danger .title")) == ["Quarry", "School"]
   expect tab.texts(css(".plot.is-unknown .title")) == ["Fox Gully"]
   expect tab.count(css(".plot .machine-running")) == 6
-  expect tab.count(css("[data-plot=school] .machine-failed")) == 1
+  expect tab.count(css("#plot-school .machine-failed")) == 1
 }
 
 test "a block is selected on the map by the pointer or the keyboard" {
@@ -77,7 +77,7 @@ test "every block has room for a number, even one that stays off the route tonig
 
 // The matches' boxes in the map's meters, going by where Ridge's outline is on the screen.
 fn boxes_on_map(tab: BrowserTab, selector: Str) -> List<BoundingBox> {
-  ridge = tab.bounding_box(css("[data-plot=ridge] .ground"))
+  ridge = tab.bounding_box(css("#plot-ridge .ground"))
   [west, north, east, _] = land.outline(:ridge) else panic("a block has four corners")
   scale = (east.x - west.x) / ridge.width
   tab.bounding_boxes(css(selector)).map(box => BoundingBox {

@@ -7,6 +7,7 @@ import ../rules/units { water_text }
 import ../selection
 import ./chart { Chart }
 import ./explanation { Explanation }
+import ./layout { Landmark }
 import ./wording
 
 fn achievement(snapshot: Snapshot, block: Block) -> Text {
@@ -29,8 +30,8 @@ fn achievement(snapshot: Snapshot, block: Block) -> Text {
 pub view Inspector() {
   live block = selection.block
 
-  <section id="inspector" class="panel inspector">
-    <header id="inspector-header">
+  <section id={Landmark.inspector.id()} class="panel inspector">
+    <header id={Landmark.inspector_header.id()}>
       <h2>{@block.label()} <small>" {@block.variety} · {@block.stage.label}"</small></h2>
       <SpellPicker/>
     </header>

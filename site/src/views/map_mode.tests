@@ -27,7 +27,7 @@ test "at 07:00 the map shows which blocks were frosted, and which came through" 
 
 test "a new tab opens at Now, and Millrace's sprinklers run either way" {
   tab = open_tab("/")
-  spray = css("[data-plot=millrace] .machine-running")
+  spray = css("#plot-millrace .machine-running")
   expect mode(tab) == ["Now"] and on_map(tab, :millrace) == "−0.4° | safe" and tab.count(spray) == 1
   tab.click("Lowest")
   expect on_map(tab, :millrace) == "−3.6° | danger | Lowest −3.6° at 03:10"

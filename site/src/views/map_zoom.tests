@@ -18,7 +18,7 @@ fn zoomed_lowest(screen: Screen, clicks: Int) -> BrowserTab {
   tab
 }
 
-fn words_on(block: Block) -> Text { css("[data-plot={block.name}] :is(.title, .degrees)") }
+fn words_on(block: Block) -> Text { css("#plot-{block.name} :is(.title, .degrees)") }
 
 fn map_shows(tab: BrowserTab, block: Block) -> Bool {
   map = tab.bounding_box(map_frame)
@@ -46,7 +46,7 @@ fn has_tip_beside(tab: BrowserTab, block: Block) -> Bool {
 test "the zoomed map moves to show each block that the keyboard reaches" {
   set_time_limit(120s)
   tab = zoomed_lowest(laptop, 1)
-  ridge_width = tab.bounding_box(css("[data-plot=ridge] .ground")).width
+  ridge_width = tab.bounding_box(css("#plot-ridge .ground")).width
   for block in Block.all.reversed() {
     press_and_settle(tab, "shift+tab")
     expect tab.is_focused(plot(block)) and map_shows(tab, block) and has_tip_beside(tab, block)
@@ -57,7 +57,7 @@ test "the zoomed map moves to show each block that the keyboard reaches" {
     }
   }
 
-  expect (tab.bounding_box(css("[data-plot=ridge] .ground")).width - ridge_width).abs() < 0.01
+  expect (tab.bounding_box(css("#plot-ridge .ground")).width - ridge_width).abs() < 0.01
   expect selected(tab) == :walnut
 }
 

@@ -5,6 +5,7 @@ import ../rules/events
 import ../rules/lessons { Lesson }
 import ../selection
 import ./event_list { EventList }
+import ./layout { Landmark }
 import ./plan_sheet { PlanSheet }
 
 type Leaf = log | lessons | plan
@@ -13,9 +14,9 @@ pub view Notebook() {
   var leaf = Leaf.log
   live learned = lessons.so_far(player.snapshot)
 
-  <section class="panel notebook">
+  <section id={Landmark.notebook.id()} class="panel notebook">
     <tabs.Tabs
-      id="notebook"
+      id="leaves"
       aria-label="Notebook"
       items={Leaf.all}
       selected={@leaf}
@@ -29,7 +30,7 @@ pub view Notebook() {
         }
       }
     </tabs.Tabs>
-    <tabs.Panel key={@leaf} id="notebook" class="scrolls">
+    <tabs.Panel key={@leaf} id="leaves" class="scrolls">
       match @leaf {
         :log => <EventList events={events.so_far(player.snapshot).reversed()}/>
         :lessons => <Lessons learned={@learned}/>

@@ -2,6 +2,7 @@
 import ../rules/estate { pond_cubic_meters }
 import ../rules/settings { Settings }
 import ../rules/units { difference_text }
+import ./layout { Landmark }
 
 pub view PlanSettings(edit chosen: Settings) {
   var was_water_refused = false
@@ -17,7 +18,7 @@ pub view PlanSettings(edit chosen: Settings) {
     if water is some(accepted) { @chosen.dusk_water = accepted }
   }
 
-  <div class="settings">
+  <div id={Landmark.plan_settings.id()} class="settings">
     <label>
       "Forecast against last night"
       <select value={edit @chosen.forecast}>

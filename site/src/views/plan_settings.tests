@@ -85,7 +85,7 @@ fn leave(tab: BrowserTab, exit: Exit) {
       tab.cancel_touch()
     }
     :tap_on_budget => tab.tap(css(".budget"))
-    :tap_on_map => tab.tap(css("[data-plot=school]"))
+    :tap_on_map => tab.tap(css("#plot-school"))
     :another_leaf => {
       tab.tap("Radio and log")
       tab.tap("Plan")

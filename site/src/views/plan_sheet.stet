@@ -6,6 +6,7 @@ import ../rules/runs { Run }
 import ../rules/settings { Settings }
 import ../rules/units { tenths_text, water_text }
 import ../selection
+import ./layout { Landmark }
 import ./plan_settings { PlanSettings }
 import ./steady_plan
 import ./typing
@@ -16,7 +17,7 @@ var chosen = Settings {}
 pub view PlanSheet() {
   live tonight = plan.make(player.snapshot, @chosen)
 
-  <div class="plan" style.min-height="{steady_plan.least_height}px">
+  <div id={Landmark.plan.id()} class="plan" style.min-height="{steady_plan.least_height}px">
     <PlanSettings chosen={edit @chosen}/>
     if player.now < night_minutes {
       <p class="so-far">"This covers only the night so far, to {time_text(player.now)}."</p>

@@ -4,14 +4,15 @@
 // and on a narrow screen the panels above it grow and shrink.
 import browser
 import ../player
-import ./layout { bottom, box, window_height }
+import ./layout { Landmark, window_height }
 
-fn panel_top() -> F64 { box(".notebook").y }
+fn panel_top() -> F64 { Landmark.notebook.top() }
 
 // A tablet can show a block's chart above the start of the plan, and then the chart comes first.
 fn is_being_read() -> Bool {
-  shows_chart = box(".inspector").y >= bottom(".timeline")
-  bottom(if shows_chart { ".plan" } else { ".plan .settings" }) <= window_height()
+  shows_chart = Landmark.inspector.top() >= Landmark.timeline.bottom()
+  has_to_show: Landmark = if shows_chart { :plan } else { :plan_settings }
+  has_to_show.bottom() <= window_height()
 }
 
 // With this height the plan reaches as far down as it did, so the scroll can stay as it is.
@@ -25,14 +26,15 @@ var left_at: F64? = none
 task hold {
   restart on player.now
 
-  if document.query_selector(".plan") is none { return }
+  if not Landmark.plan.is_drawn() { return }
   top = panel_top()
   has_scrolled = top != @left_at
   if has_scrolled {
     @held_at = if is_being_read() { top } else { none }
   }
 
-  @least_height = max(0.0, min(bottom(".notebook .scrolls"), window_height()) - box(".plan").y)
+  foot = min(Landmark.notebook.bottom(part: "[role=tabpanel]"), window_height())
+  @least_height = max(0.0, foot - Landmark.plan.top())
 
   await next_draw()
   drift = @held_at.map(held => panel_top() - held) else 0.0

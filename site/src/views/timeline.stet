@@ -4,6 +4,7 @@ import ../rules/buds { Condition }
 import ../rules/clock { night_minutes, sunrise, time_text }
 import ../rules/estate { Block }
 import ../rules/replay { Snapshot }
+import ./layout { Landmark }
 import ./paths { percent }
 import ./typing
 
@@ -19,7 +20,12 @@ fn layer_path(snapshot: Snapshot, layer: Int) -> Text {
 
 pub view Timeline() {
   // A mouse would take the focus from a field by itself, but a finger wouldn't.
-  <section class="timeline" aria-label="Timeline" on.pointerdown={typing.leave_field()}>
+  <section
+    id={Landmark.timeline.id()}
+    class="timeline"
+    aria-label="Timeline"
+    on.pointerdown={typing.leave_field()}
+  >
     <div class="sky">
       <svg
         viewBox="0 -{Block.all.size} {night_minutes} {Block.all.size}"
