@@ -36,6 +36,11 @@ pub fn so_far(snapshot: Snapshot) -> List<Event> {
     }
   }
 
+  // The pond's entry is no block's own.
+  claim every event in result {
+    if event.kind == :dry_pond { event.block is none }
+  }
+
   var events = snapshot.past.switches.map(switch_event)
   if snapshot.water.ran_dry_at() is some(at) {
     events.push(Event { at, kind: :dry_pond, block: none, source: "Pond", words: "ran dry." })

@@ -217,6 +217,11 @@ proof fn lists_block_once(snapshot: Snapshot, settings: Settings, block: Block) 
   spec has_runs = not needs.of(snapshot.tracks[Int(block)], settings.forecast).runs.is_empty()
   claim tonight.lines.any(line => line.need.block == block) == has_runs
   claim tonight.nothing_needed.has(block) == not has_runs
+
+  // The prover can do without these steps, but only by a long search.
+  spec all_needs = snapshot.tracks.map(track => needs.of(track, settings.forecast))
+  prove all_needs[Int(block)].block == block
+  prove has_runs or all_needs.filter(need => need.runs.is_empty()).has(all_needs[Int(block)])
 }
 
 // Two nights that are the same up to a moment give the same plan at it, whatever follows.
