@@ -20,6 +20,15 @@
   --chosen: #22324f;
   --muted-foreground: light-dark(#4b566b, #97a3ba);
   --hatching: repeating-linear-gradient(135deg, #8d7cc9 0 2px, #2f2a52 2px 5px);
+
+  /* Between panels. */
+  --gutter: 8px;
+
+  /* The timeline's parts. It has its padding only where it sticks to the top of the window. */
+  --sky-height: 44px;
+  --hours-height: 16px;
+  --timeline-padding: 4px;
+  --below-timeline: calc(var(--sky-height) + var(--hours-height) + 2 * var(--timeline-padding) + var(--gutter));
 }
 
 html, body { background: var(--night); font-variant-numeric: tabular-nums; }
@@ -28,8 +37,8 @@ html, body { background: var(--night); font-variant-numeric: tabular-nums; }
    browser moving the focus heeds only the page's padding. That's left off at other times, since
    scrolling to the timeline, which lies inside it, would then move the page. */
 @media (width < 1240px) {
-  html { --timeline-margin: 76px; }
-  html:has(.panel :focus-visible) { --timeline-margin: 0px; scroll-padding-top: 76px; }
+  html { --timeline-margin: var(--below-timeline); }
+  html:has(.panel :focus-visible) { --timeline-margin: 0px; scroll-padding-top: var(--below-timeline); }
 }
 
 /* Each condition has one color for text and outlines, and a quieter one for areas. */

@@ -1,5 +1,5 @@
-.dashboard { --switch-line: 28px; display: flex; flex-direction: column; gap: 8px; min-height: 100dvh; padding: 10px 12px; background: var(--night); }
-.upper, .lower { display: grid; gap: 8px; }
+.dashboard { --switch-line: 28px; display: flex; flex-direction: column; gap: var(--gutter); min-height: 100dvh; padding: 10px 12px; background: var(--night); }
+.upper, .lower { display: grid; gap: var(--gutter); }
 
 /* On a wide screen the two rows fill the window, and long lists scroll inside their panels. */
 @media (width >= 1240px) {
@@ -10,7 +10,7 @@
 
 /* On a narrower one the page scrolls, so the scrubber stays at the top. */
 @media (width < 1240px) {
-  .dashboard :global(.timeline) { position: sticky; top: 0; z-index: 5; padding: 4px 0; background: var(--night); }
+  .dashboard :global(.timeline) { position: sticky; top: 0; z-index: 5; padding: var(--timeline-padding) 0; background: var(--night); }
 
   /* The map's switch is as tall at any width, so its line is added outside the ratio. */
   .dashboard :global(.map) { box-sizing: content-box; aspect-ratio: 600 / 508; padding-bottom: var(--switch-line); }

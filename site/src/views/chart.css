@@ -1,5 +1,7 @@
 .chart { display: flex; flex: 1; flex-direction: column; gap: 0; margin: 0; }
 .plot-area, .time-axis { position: relative; margin-left: 34px; }
+
+/* --smallest-chart in inspector.css allows for this height, and for the axis's and the key's. */
 .plot-area { flex: 1; min-height: 130px; background: #0d1320; }
 svg { position: absolute; inset: 0; width: 100%; height: 100%; }
 .plot-area path { fill: none; stroke: currentColor; stroke-linejoin: round; vector-effect: non-scaling-stroke; }

@@ -1,6 +1,6 @@
 .sky {
   position: relative;
-  height: 44px;
+  height: var(--sky-height);
   border-radius: var(--radius);
   background: linear-gradient(90deg, #222a52, #111a30 12%, #111a30 76%, #2c2f5c 88%, #7a4f68 94%, #c98a58);
 }
@@ -26,10 +26,10 @@ svg { position: absolute; inset: 0; width: 100%; height: 100%; }
 
 /* The real slider lies unseen over the picture. Its thumb is thin so that it lines up at both ends. */
 input { position: absolute; inset: 0; width: 100%; height: 100%; margin: 0; padding: 0; appearance: none; opacity: 0; cursor: ew-resize; }
-input::-webkit-slider-thumb { appearance: none; width: 2px; height: 44px; border: 0; }
-input::-moz-range-thumb { width: 2px; height: 44px; border: 0; }
+input::-webkit-slider-thumb { appearance: none; width: 2px; height: var(--sky-height); border: 0; }
+input::-moz-range-thumb { width: 2px; height: var(--sky-height); border: 0; }
 
-.hours { position: relative; height: 16px; font-size: 11px; color: var(--muted-foreground); }
+.hours { position: relative; height: var(--hours-height); font-size: 11px; color: var(--muted-foreground); }
 .hours span { position: absolute; top: 3px; translate: -50%; }
 .hours span:first-child { translate: 0; }
 .hours span:last-child { translate: -100%; }
