@@ -5,15 +5,15 @@ import widgets/floating
 import ../map/cold_air
 import ../map/scenery
 import ../player
-import ../rules/clock { duration_text, time_text }
+import ../rules/clock { time_text }
 import ../rules/equipment { Activity }
 import ../rules/estate { Block }
-import ../rules/lowest { Lowest }
 import ../rules/track { Track }
 import ../rules/units { degrees_text }
 import ../selection
 import ../story/land
 import ./layout { Landmark }
+import ./map_mode { Mode }
 import ./terrain { Terrain }
 
 const pond_shape = "M-46 2C-48-20-18-30 6-26S52-14 48 8 18 30-8 28-44 22-46 2Z"
@@ -28,12 +28,6 @@ const machine_shift = 14
 fn pin_place(block: Block) -> land.Point {
   center = land.center(block)
   land.Point(center.x + pin_offset.x, center.y + pin_offset.y)
-}
-
-// Which of its readings each block shows.
-table Mode | label: Str {
-  now      | "Now"
-  lowest   | "Lowest"
 }
 
 // The view that has a block's words as near to its middle as the map's edges allow.
@@ -102,8 +96,8 @@ pub view EstateMap() {
       <small><i class="dashes"></i> "0° line"</small>
       <small><i class="trail-key"></i> "Route"</small>
     </footer>
-    if @mode == :lowest and @tipped is some(block) {
-      <Tip key={block} block={block} on.dismiss={hide_tip()}/>
+    if @tipped is some(block) and @mode.look(player.snapshot.track(block)).detail is some(words) {
+      <Tip key={block} block={block} words={words} on.dismiss={hide_tip()}/>
     }
   </section>
 }
@@ -148,13 +142,6 @@ view Pond() {
   </g>
 }
 
-fn lowest_text(low: Lowest, track: Track) -> Text {
-  reading = low.reading else return "No reading yet"
-  figure = "Lowest {degrees_text(reading.buds)} at {time_text(reading.at)}"
-  if not low.was_silent { return figure }
-  "{figure}, but silent for {duration_text(track.minutes(:unknown))}"
-}
-
 const tip_height = 30.0
 
 // A tip goes below its block, or above it at the foot of the window. If the block is cut off or
@@ -169,8 +156,7 @@ fn tip_anchor(plot: Landmark) -> floating.Anchor {
 }
 
 // A `data-tip` keeps the words that it opened with, which would go stale as the night plays.
-view Tip(block: Block, on.dismiss) {
-  live track: Track = player.snapshot.track(block)
+view Tip(block: Block, words: Str, on.dismiss) {
   var anchor: floating.Anchor = :element(Landmark.plot(block).selector())
 
   task place_and_hide_on_input {
@@ -186,7 +172,7 @@ view Tip(block: Block, on.dismiss) {
     anchor={@anchor}
     placement={floating.Placement { align: :center }}
   >
-    <div role="tooltip">{lowest_text(lowest.so_far(@track), @track)}</div>
+    <div role="tooltip">{words}</div>
   </floating.Panel>
 }
 
@@ -195,11 +181,8 @@ view Plot(track: Track, mode: Mode, on.point: Bool, on.reach: Bool) {
   live outline = scenery.closed_line(land.outline(@block))
   live center = land.center(@block)
   live has_pin = player.stops.any(stop => stop.block == @block)
-  live sample = track.current()
-  live low: Lowest? = if mode == :lowest { lowest.so_far(track) } else { none }
-  live reading = if @low is some(low) { low.reading } else { @sample.reading }
-  live condition = @low?.condition else @sample.condition
-  live detail = @low.map(low => ". {lowest_text(low, track)}") else ""
+  live look = mode.look(track)
+  live detail = @look.detail.map(words => ". {words}") else ""
 
   // Selecting may scroll the map out of sight, so the tip goes.
   fn select() {
@@ -210,12 +193,12 @@ view Plot(track: Track, mode: Mode, on.point: Bool, on.reach: Bool) {
 
   <g
     id={Landmark.plot(@block).id()}
-    class="plot is-{@condition.name}"
-    class.was-silent={@low?.was_silent else false}
+    class="plot is-{@look.condition.name}"
+    class.was-silent={@look.was_silent}
     class.chosen={selection.block == @block}
     role="button"
     tabindex="0"
-    aria-label="{@block.title} on the map: {@condition.label}{@detail}"
+    aria-label="{@block.title} on the map: {@look.condition.label}{@detail}"
     on.pointerenter={on.point(true)}
     on.pointerleave={on.point(false)}
     on.pointermove={on.reach(false)}
@@ -231,12 +214,12 @@ view Plot(track: Track, mode: Mode, on.point: Bool, on.reach: Bool) {
       <g id={Landmark.plot_words(@block).id()}>
         <text class="title" y="-14">{@block.title}</text>
         <text class="degrees" y="6">
-          {@reading.map(reading => degrees_text(reading.buds)) else "?"}
+          {@look.reading.map(reading => degrees_text(reading.buds)) else "?"}
         </text>
       </g>
       <Machine
         block={@block}
-        activity={@sample.activity}
+        activity={track.current().activity}
         shift={if @has_pin { machine_shift } else { 0 }}
       />
     </g>
