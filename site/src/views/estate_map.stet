@@ -1,6 +1,5 @@
 // The contour map, with the blocks, their equipment and the pond.
 import browser
-import extra/zoomable { Zoom, Zoomable }
 import widgets/floating
 import ../map/cold_air
 import ../map/scenery
@@ -14,6 +13,7 @@ import ../selection
 import ../story/land
 import ./layout { Landmark }
 import ./map_mode { Mode }
+import ./map_zoom { ZoomFrame }
 import ./terrain { Terrain }
 
 const pond_shape = "M-46 2C-48-20-18-30 6-26S52-14 48 8 18 30-8 28-44 22-46 2Z"
@@ -30,19 +30,8 @@ fn pin_place(block: Block) -> land.Point {
   land.Point(center.x + pin_offset.x, center.y + pin_offset.y)
 }
 
-// The view that has a block's words as near to its middle as the map's edges allow.
-fn centered_on(block: Block, scale: F64) -> Zoom {
-  words = Landmark.plot_words(block).box()
-  picture = Landmark.map.box(part: ".zoomable-picture")
-  half_view = 0.5 / scale
-  x = (words.x + words.width / 2.0 - picture.x) / picture.width
-  y = (words.y + words.height / 2.0 - picture.y) / picture.height
-  Zoom.new(scale, x.clamp(half_view, 1.0 - half_view), y.clamp(half_view, 1.0 - half_view))
-}
-
 pub view EstateMap() {
   var mode = Mode.now
-  var zoom = Zoom.new()
   live pins = player.stops.map(stop => pin_place(stop.block))
 
   // The keyboard's block keeps the tip until the pointer moves, since others may slide under that.
@@ -51,9 +40,8 @@ pub view EstateMap() {
   live tipped: Block? = if @reached is some(block) { block } else { @pointed }
 
   fn reach(block: Block) {
-    @zoom = centered_on(block, @zoom.scale)
+    map_zoom.show(block)
     @reached = block
-    layout.bring_into_sight(:plot(block), :plot_words(block))
   }
 
   fn hide_tip() {
@@ -62,7 +50,7 @@ pub view EstateMap() {
   }
 
   <section id={Landmark.map.id()} class="panel map" class.moving={player.is_playing}>
-    <Zoomable label="Contour map of the estate" fills={true} zoom={edit @zoom}>
+    <ZoomFrame>
       <svg
         viewBox="0 0 {land.width} {land.depth}"
         role="group"
@@ -82,7 +70,7 @@ pub view EstateMap() {
         }
         for index, place in @pins key index { <Pin place={place} rank={index + 1}/> }
       </svg>
-    </Zoomable>
+    </ZoomFrame>
     <footer>
       <div class="mode">
         <div class="segmented" role="group" aria-label="Temperatures on the map">
@@ -147,7 +135,7 @@ const tip_height = 30.0
 // A tip goes below its block, or above it at the foot of the window. If the block is cut off or
 // leaves no room above, the tip goes at the bottom of the part that shows.
 fn tip_anchor(plot: Landmark) -> floating.Anchor {
-  (block, map) = (plot.box(), Landmark.map.box(part: ".zoomable-frame"))
+  (block, map) = (plot.box(), map_zoom.frame())
   (left, right) = (max(block.x, map.x), min(block.x + block.width, map.x + map.width))
   top = max(block.y, max(map.y, Landmark.timeline.bottom() + tip_height))
   bottom = min(block.y + block.height, min(map.y + map.height, layout.window_height() - 1.0))
