@@ -1,6 +1,5 @@
 // The contour map, with the blocks, their equipment and the pond.
-import browser
-import widgets/floating
+import page
 import ../map/cold_air
 import ../map/scenery
 import ../player
@@ -13,6 +12,7 @@ import ../selection
 import ../story/land
 import ./layout { Landmark }
 import ./map_mode { Mode }
+import ./map_tip { MapTip }
 import ./map_zoom { ZoomFrame }
 import ./terrain { Terrain }
 
@@ -34,21 +34,6 @@ pub view EstateMap() {
   var mode = Mode.now
   live pins = player.stops.map(stop => pin_place(stop.block))
 
-  // The keyboard's block keeps the tip until the pointer moves, since others may slide under that.
-  var pointed: Block? = none
-  var reached: Block? = none
-  live tipped: Block? = if @reached is some(block) { block } else { @pointed }
-
-  fn reach(block: Block) {
-    map_zoom.show(block)
-    @reached = block
-  }
-
-  fn hide_tip() {
-    @pointed = none
-    @reached = none
-  }
-
   <section id={Landmark.map.id()} class="panel map" class.moving={player.is_playing}>
     <ZoomFrame>
       <svg
@@ -60,14 +45,7 @@ pub view EstateMap() {
         <Terrain air={cold_air.estimate(player.snapshot)}/>
         <Pond/>
         if @pins.size > 1 { <path class="trail" d={scenery.line(@pins)}/> }
-        for track in player.snapshot.tracks {
-          <Plot
-            track={track}
-            mode={@mode}
-            on.point={@pointed = if value { track.block } else { none }}
-            on.reach={if value { reach(track.block) } else { @reached = none }}
-          />
-        }
+        for track in player.snapshot.tracks { <Plot track={track} mode={@mode}/> }
         for index, place in @pins key index { <Pin place={place} rank={index + 1}/> }
       </svg>
     </ZoomFrame>
@@ -84,9 +62,7 @@ pub view EstateMap() {
       <small><i class="dashes"></i> "0° line"</small>
       <small><i class="trail-key"></i> "Route"</small>
     </footer>
-    if @tipped is some(block) and @mode.look(player.snapshot.track(block)).detail is some(words) {
-      <Tip key={block} block={block} words={words} on.dismiss={hide_tip()}/>
-    }
+    <MapTip mode={@mode}/>
   </section>
 }
 
@@ -130,41 +106,7 @@ view Pond() {
   </g>
 }
 
-const tip_height = 30.0
-
-// A tip goes below its block, or above it at the foot of the window. If the block is cut off or
-// leaves no room above, the tip goes at the bottom of the part that shows.
-fn tip_anchor(plot: Landmark) -> floating.Anchor {
-  (block, map) = (plot.box(), map_zoom.frame())
-  (left, right) = (max(block.x, map.x), min(block.x + block.width, map.x + map.width))
-  top = max(block.y, max(map.y, Landmark.timeline.bottom() + tip_height))
-  bottom = min(block.y + block.height, min(map.y + map.height, layout.window_height() - 1.0))
-  is_clear = right - left > block.width - 1.0 and bottom - top > block.height - 1.0
-  if is_clear { :element(plot.selector()) } else { :point((left + right) / 2.0, bottom) }
-}
-
-// A `data-tip` keeps the words that it opened with, which would go stale as the night plays.
-view Tip(block: Block, words: Str, on.dismiss) {
-  var anchor: floating.Anchor = :element(Landmark.plot(block).selector())
-
-  task place_and_hide_on_input {
-    // By then the page has scrolled to a block that the keyboard reached, which isn't her input.
-    _ = await Window.next_frame()
-    @anchor = tip_anchor(:plot(block))
-    _ = await Window.wait_for_input(true)
-    await on.dismiss()
-  }
-
-  <floating.Panel
-    id="lowest-tip"
-    anchor={@anchor}
-    placement={floating.Placement { align: :center }}
-  >
-    <div role="tooltip">{words}</div>
-  </floating.Panel>
-}
-
-view Plot(track: Track, mode: Mode, on.point: Bool, on.reach: Bool) {
+view Plot(track: Track, mode: Mode) {
   live block = track.block
   live outline = scenery.closed_line(land.outline(@block))
   live center = land.center(@block)
@@ -172,10 +114,16 @@ view Plot(track: Track, mode: Mode, on.point: Bool, on.reach: Bool) {
   live look = mode.look(track)
   live detail = @look.detail.map(words => ". {words}") else ""
 
+  // A click gives the block the focus too, but mustn't move the map.
+  fn follow_keyboard() {
+    if not page.exists(".plot:focus-visible") { return }
+    map_zoom.show(@block)
+    map_tip.keyboard_reached(@block)
+  }
+
   // Selecting may scroll the map out of sight, so the tip goes.
   fn select() {
-    on.point(false)
-    on.reach(false)
+    map_tip.hide()
     selection.select_block(@block)
   }
 
@@ -187,11 +135,11 @@ view Plot(track: Track, mode: Mode, on.point: Bool, on.reach: Bool) {
     role="button"
     tabindex="0"
     aria-label="{@block.title} on the map: {@look.condition.label}{@detail}"
-    on.pointerenter={on.point(true)}
-    on.pointerleave={on.point(false)}
-    on.pointermove={on.reach(false)}
-    on.focus={on.reach(document.query_selector(".plot:focus-visible") is not none)}
-    on.blur={on.reach(false)}
+    on.pointerenter={map_tip.pointer_entered(@block)}
+    on.pointerleave={map_tip.pointer_left()}
+    on.pointermove={map_tip.pointer_moved()}
+    on.focus={follow_keyboard()}
+    on.blur={map_tip.keyboard_left()}
     on.click={select()}
     on.keydown.enter={select()}
     on.keydown.space.prevent={select()}
