@@ -1,8 +1,8 @@
 // The page as a whole. Each panel's tests are beside it, in views/.
 import test_tabs { css, open_tab, wait }
 import ./driver {
-  budget, clock_text, enter_water, fans_field, forecast_field, laptop, open_at, open_in, select,
-  selected, water_field,
+  budget, clock_text, enter_water, fans_field, forecast_field, laptop, notebook_tab, on_map,
+  open_at, open_in, plan_lines, select, selected, water_field,
 }
 
 with test_tabs
@@ -15,6 +15,39 @@ test "the page opens paused, in the thick of the night" {
 
   // Quarry and School are in danger. Chapel, Sun Trap, Walnut and Orchard are near it.
   expect tab.texts(css(".census dd")) == ["2", "4", "1", "7"]
+}
+
+test "the README's example runs as it's written" {
+  set_time_limit(120s)
+  tab = open_tab("/")
+  tab.set_frame_rate(4)
+  tab.click("From dusk")
+  wait(61s)
+  expect clock_text(tab) == "07:00" and tab.is_visible("Ran dry at 05:40")
+
+  tab.click("Lowest")
+  expect on_map(tab, :millrace).starts_with("−5.3° | danger")
+  expect on_map(tab, :sink).starts_with("−5.5° | safe")
+
+  stops = tab.texts(css(".stop b"))
+  expect stops.size == 10 and stops[..3] == ["Millrace", "Heron Flat", "Fox Gully"]
+
+  tab.click(css(".stop b", text: "Millrace"))
+  expect tab.is_visible("1 h 00 in danger, down to −5.3° at 06:10")
+  expect tab.texts(css(".findings b")) == ["Pond ran dry · 1 h 00"]
+  expect tab.texts(css(".draws :is(dt, dd)"))[4..] == ["Willow", "221.0 m³ wasted"]
+
+  tab.click(notebook_tab("For tonight"))
+  expect tab.texts(css(".lesson b"))[0] == "Willow"
+  expect tab.texts(css(".lesson span"))[0].starts_with("Tag this valve and keep it shut.")
+
+  tab.click("Plan")
+  expect budget(tab) == "Needed 774.0 m³ Planned 774.0 m³ Left 176.0 m³"
+  enter_water(tab, "390")
+  expect budget(tab).ends_with("Short 384.0 m³")
+  [millrace, heron_flat, ..] = plan_lines(tab) else panic("both blocks need protection")
+  expect millrace.starts_with("Millrace | Portable fan and candles |")
+  expect millrace.ends_with("Keep valve shut") and heron_flat.starts_with("Heron Flat | Sprinklers")
 }
 
 test "a reload forgets the clock, the selection, the notebook's tab and the plan's settings" {
